@@ -1,0 +1,25 @@
+# Notes
+
+## Open questions
+SPEC.md is a brief, so each of these was decided here. The owner may want another answer.
+
+- **How often is "repeatedly"?** Two editors are in dispute on a page once each has undone the
+  other in at least two separate reverts.
+- **Should an old fight fade?** It doesn't. The feed sends no times, and going by when a revision
+  arrived would let late delivery change the results.
+- **Is a persistent vandal in a dispute?** Yes, if they twice put back exactly the text that the
+  same editor keeps removing. Fingerprints can't tell that from a disagreement.
+- **Is a side one editor or a team?** One editor. Four editors who take turns can be missed until
+  two of them have each undone the other twice.
+- **What does a gap in the sequence numbers mean?** Nothing waits for it, since a wiki may number
+  its revisions across all pages. Results come from what has arrived, and are corrected if the gap
+  is filled.
+
+## Rules that must always hold
+1. Undoing only my own edits never counts as conflict.
+2. Cleaning up after someone who doesn't undo me back never puts me in a dispute.
+3. An edit of mine is counted as undone at most once, and only if a later revision went back past it.
+4. Editors who repeatedly undo each other are found, and a page that's only busy never outranks theirs.
+5. Revisions that arrive late or twice give the same results as revisions that arrive once, in order.
+6. Only moderators see who is on each side, and only the feed can add revisions.
+7. A revision that was acknowledged is never lost or rewritten.

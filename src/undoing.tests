@@ -1,0 +1,45 @@
+import ./samples { history_of }
+
+// Writes "1<2" if the revision at position 1 was undone by the one at position 2.
+fn undone(words: Str) -> Text {
+  var found = List<Text>()
+  for target, undoer in find_undoers(history_of(words)) {
+    if undoer is some(revert) { found.push("{target}<{revert}") }
+  }
+
+  found.join(" ")
+}
+
+test "a revision restores the latest one with its text" {
+  expect find_restored(history_of("ann:a bo:b ann:a bo:b cy:a"))
+    == [none, none, some(0), some(1), some(2)]
+}
+
+test "new text undoes nothing" {
+  expect undone("") == ""
+  expect undone("ann:a bo:b ann:c bo:d") == ""
+}
+
+test "a revert undoes the edits since the version that it restores" {
+  expect undone("ann:a bo:b ann:a") == "1<2"
+  expect undone("ann:a bo:b cy:c bo:d ann:a") == "1<4 2<4 3<4"
+}
+
+test "putting text back undoes the revert that removed it" {
+  expect undone("ann:a bo:b ann:a bo:b ann:a") == "1<2 2<3 3<4"
+}
+
+test "an edit stays with the first revert that undid it" {
+  expect undone("ann:a bo:b cy:c ann:a bo:b") == "1<3 2<3 3<4"
+  expect undone("ann:a bo:b cy:c bo:b cy:c di:a") == "1<5 2<3 3<4 4<5"
+}
+
+test "an edit that changed nothing neither undoes nor is undone" {
+  expect undone("ann:a bo:a cy:a") == ""
+  expect undone("ann:a bo:b cy:b bo:a") == "1<3"
+}
+
+test "withdrawing an edit doesn't undo whoever cleaned up in the meantime" {
+  expect undone("ann:a bo:b vandal:x cy:b bo:a") == "1<4 2<3"
+  expect undone("ann:a bo:b vandal:x cy:b vandal:x cy:b bo:a") == "1<6 2<3 3<4 4<5"
+}

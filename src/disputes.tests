@@ -1,0 +1,47 @@
+import ./samples { history_of }
+
+fn score(words: Str) -> Int { summarize(history_of(words)).score }
+
+test "a busy page isn't a fight" {
+  expect summarize(history_of("ann:a bo:b ann:c bo:d ann:e bo:f"))
+    == Summary { score: 0, disputes: 0, revisions: 6 }
+}
+
+test "undoing your own edits isn't a conflict" {
+  expect find_conflicts(history_of("bo:a ann:b ann:a ann:b ann:a ann:b ann:a")).is_empty()
+}
+
+test "a revert of your own edit and someone else's is a conflict with them alone" {
+  history = history_of("cy:a ann:b bo:c ann:a")
+  expect find_conflicts(history).keys() == [("ann", "bo")]
+}
+
+test "one-way cleanup isn't a dispute" {
+  expect score("ann:a vandal:x ann:a vandal:y ann:a vandal:z ann:a") == 0
+}
+
+test "a dispute starts when each side has undone the other twice" {
+  expect score("cy:a ann:b bo:a ann:b") == 0
+  expect score("cy:a ann:b bo:a ann:b bo:a") == 0
+  expect find_disputes(history_of("cy:a ann:b bo:a ann:b bo:a ann:b")) == [
+    Dispute {
+      first: Side { editor: "ann", reverts: Set.of([3, 5]) },
+      second: Side { editor: "bo", reverts: Set.of([2, 4]) },
+    },
+  ]
+}
+
+test "a revert of many edits counts once" { expect score("cy:a ann:b ann:c bo:a bo:d ann:c") == 0 }
+
+test "more cleanup by one side doesn't raise the score" {
+  expect score("cy:a ann:b bo:a ann:b bo:a ann:b bo:a ann:x bo:a ann:y bo:a") == 2
+}
+
+test "a page's score adds up the rounds of its disputes" {
+  history = history_of("cy:a ann:b bo:a ann:b bo:a ann:b bo:a ann:b di:c ed:b di:c ed:b di:c")
+  expect summarize(history) == Summary { score: 3 + 2, disputes: 2, revisions: 13 }
+}
+
+test "three editors who undo each other in a circle have no dispute" {
+  expect score("di:a ann:b bo:a cy:b ann:a bo:b cy:a ann:b bo:a cy:b") == 0
+}

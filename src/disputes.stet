@@ -44,7 +44,7 @@ pub spec fn lists_its_reverts(history: [Revision], side: Side, opponent: Str) ->
 fn find_conflicts(history: [Revision]) -> Map<(Str, Str), Set<Size>> {
   claim every pair: (Text, Text) {
     every revert: Size {
-      lists(result, pair.0, pair.1, revert) == is_conflict(history, revert, pair.0, pair.1)
+      has_revert(result, pair.0, pair.1, revert) == is_conflict(history, revert, pair.0, pair.1)
     }
   }
 
@@ -53,7 +53,7 @@ fn find_conflicts(history: [Revision]) -> Map<(Str, Str), Set<Size>> {
   for target, undoer in undoers {
     invariant every pair: (Text, Text) {
       every revert: Size {
-        lists(conflicts, pair.0, pair.1, revert)
+        has_revert(conflicts, pair.0, pair.1, revert)
           == (pair.0 != pair.1
             and revert < history.size
             and history[revert].editor == pair.0
@@ -73,7 +73,7 @@ fn find_conflicts(history: [Revision]) -> Map<(Str, Str), Set<Size>> {
   conflicts
 }
 
-spec fn lists(
+spec fn has_revert(
   conflicts: Map<(Str, Str), Set<Size>>,
   editor: Str,
   opponent: Str,
@@ -84,6 +84,7 @@ spec fn lists(
 
 // Returns each pair of editors once, with the lower alias first.
 pub fn find_disputes(history: [Revision]) -> List<Dispute> {
+  // Each side has all of its reverts of the other, and no others.
   claim every dispute in result {
     lists_its_reverts(history, dispute.first, dispute.second.editor)
       and lists_its_reverts(history, dispute.second, dispute.first.editor)
@@ -93,6 +94,7 @@ pub fn find_disputes(history: [Revision]) -> List<Dispute> {
     dispute.first.editor < dispute.second.editor and dispute.rounds() >= 2
   }
 
+  // Every dispute that's listed is real, none is missed, and none is listed twice.
   claim every dispute in result {
     are_in_dispute(history, dispute.first.editor, dispute.second.editor)
   }
@@ -170,11 +172,13 @@ proof fn two_reverts_are_repeated(
   opponent: Str,
 ) {
   require every revert: Size {
-    lists(conflicts, editor, opponent, revert) == is_conflict(history, revert, editor, opponent)
+    has_revert(conflicts, editor, opponent, revert)
+      == is_conflict(history, revert, editor, opponent)
   }
 
   claim is_repeated(conflicts, editor, opponent) == undoes_repeatedly(history, editor, opponent)
 
+  // The set's first two members are the two reverts that "repeatedly" asks for.
   if conflicts.get((editor, opponent)) is some(reverts) and reverts.size >= 2 {
     (a, b) = (reverts.keys()[0], reverts.keys()[1])
     prove a != b

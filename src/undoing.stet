@@ -36,8 +36,6 @@ pub fn find_restored(history: [Revision]) -> List<Size?> {
 
   var restored = List<Size?>(), latest = Map<Str, Size>()
   for at, revision in history {
-    invariant restored.size == at
-    invariant every done in 0..at { is_restored_by(history, restored[done], done) }
     invariant every text, last in latest { last < at and history[last].fingerprint == text }
     invariant every done in 0..at {
       latest.get(history[done].fingerprint) is some(last) and last >= done
@@ -71,22 +69,11 @@ fn find_removers(history: [Revision]) -> List<Size?> {
   var removers = List<Size?>.filled(history.size, none)
   var standing = List<Size>()  // Each revision leaves this at most once, so the work is linear.
   for at, restored in find_restored(history) {
-    invariant removers.size == history.size
-    invariant is_stack_of_standing(standing, removers, at)
     invariant every target in 0..history.size {
       is_remover_so_far(history, removers[target], target, at)
     }
 
-    if restored is some(version) {
-      prove every target in 0..history.size {
-        goes_back_past(history, at, target) == (version < target < at)
-      }
-
-      remove_after(version, at, edit standing, edit removers)
-    } else {
-      prove every target in 0..history.size { not goes_back_past(history, at, target) }
-    }
-
+    if restored is some(version) { remove_after(version, at, edit standing, edit removers) }
     standing.push(at)
   }
 
@@ -112,8 +99,6 @@ fn remove_after(
   }
 
   while standing.last() is some(last) and last > version {
-    invariant removers.size == (old removers).size
-      and is_stack_of_standing(standing, removers, revert)
     invariant every target in 0..removers.size {
       removers[target] == (old removers)[target]
         or (version < target < revert

@@ -4,15 +4,26 @@
 import cores
 import settings
 import system
+import server/auth
 import server/config
 import server/http
+import server/members
 import server/saved_state
+import ./accounts
 import ./feed
+import ./rankings
 import ./state { database }
 
 fn add_routes(edit router: http.Router<Text>) {
+  accounts.add_routes(edit router)
   feed.add_routes(edit router)
+  rankings.add_routes(edit router)
   router.health("/healthz", () => true)
+}
+
+fn sign_in(request: http.SignInRequest, feed_tokens: config.Tokens) -> auth.SignIn<Text> {
+  as_feed = feed.sign_in(request, feed_tokens)
+  if as_feed is :known(_) { as_feed } else { members.identify_caller(request, database.members()) }
 }
 
 fn main() {
@@ -30,7 +41,7 @@ fn main() {
         host,
         port,
         http_config,
-        request => feed.sign_in(request, feed_tokens),
+        request => sign_in(request, feed_tokens),
         http.coded_errors,
         add_routes,
         store: database.upkeep(),

@@ -2,6 +2,7 @@
 import json
 import tasks
 import server/scenarios { Reply, TestClient, anonymous, as_user, power_loss, start }
+import ./samples { history_of }
 
 const feed_token = "the-feed-token-for-tests"
 
@@ -25,6 +26,24 @@ fn revision_json(page: Str, sequence: Int, editor: Str, fingerprint: Str) -> Tex
 fn post(page: Str, sequence: Int, editor: Str, fingerprint: Str) -> Reply {
   the_feed().post("/revisions", revision_json(page, sequence, editor, fingerprint))
 }
+
+// Posts a history in order, and numbers its revisions 10, 20, 30 and so on.
+fn post_in_order(page: Str, words: Str) {
+  for at, revision in history_of(words) {
+    expect post(page, (at + 1) * 10, revision.editor, revision.fingerprint).status() == 201
+  }
+}
+
+fn enter(path: Str, name: Str) -> TestClient {
+  as_user(name).with_login(anonymous().post(path, "name={name}&password={name}+password", :form))
+}
+
+fn sign_up(name: Str) -> TestClient { enter("/join", name) }
+
+fn log_in(name: Str) -> TestClient { enter("/login", name) }
+
+const short_war = "cy:a ann:b bo:a ann:b bo:a ann:b"
+const long_war = "cy:a ann:b bo:a ann:b bo:a ann:b bo:a ann:b"
 
 test "a repeat adds nothing, and a contradiction is refused, even after a power loss"
     with scenarios {
@@ -57,7 +76,7 @@ test "a malformed revision is refused" with scenarios {
 test "only the feed can post a revision" with scenarios {
   with_server(() => {
     forger = anonymous().with_header("authorization", "Bearer [REDACTED]")
-    for client in [anonymous(), forger] {
+    for client in [anonymous(), forger, sign_up("reader")] {
       expect client.post("/revisions", revision_json("Tea", 1, "ann", "a")).status() == 401
     }
   })
@@ -68,5 +87,53 @@ test "of two different revisions posted at once under one number, just one is ke
     statuses =
       simulate(only: [], () => tasks.map_index(2, i => post("Tea", 1, "ann", "v{i}").status()))
     expect statuses.has(201) and statuses.has(409)
+  })
+}
+
+test "pages are ranked by their disputes, and not by how busy they are" with scenarios {
+  with_server(() => {
+    reader = sign_up("reader")
+    expect reader.get("/rankings").body == `{"pages":[],"next":null}`
+
+    post_in_order("Busy", "ann:a bo:b ann:c bo:d ann:e bo:f ann:g bo:h ann:i bo:j")
+    post_in_order("Attacked", "ann:a vandal:x ann:a vandal:y ann:a vandal:z ann:a")
+    post_in_order("Tea", short_war)
+    post_in_order("Yogurt", long_war)
+
+    first = reader.get("/rankings?limit=3")
+    expect first.json_at("pages.0") == `{"page":"Yogurt","score":3,"disputes":1,"revisions":8}`
+    expect first.json_at("pages.1") == `{"page":"Tea","score":2,"disputes":1,"revisions":6}`
+    expect first.json_at("pages.2") == `{"page":"Attacked","score":0,"disputes":0,"revisions":7}`
+    expect reader.get("/rankings?from={first.text_at("next")}").body
+      == `{"pages":[{"page":"Busy","score":0,"disputes":0,"revisions":10}],"next":null}`
+  })
+}
+
+test "a late revision can make a dispute, or show that there wasn't one" with scenarios {
+  with_server(() => {
+    reader = sign_up("reader")
+    post_in_order("Tea", "cy:a ann:b bo:a ann:b bo:a")
+    expect post("Tea", 5, "di", "b").status() == 201   // So Ann's first edit was a revert, of Cy.
+    expect post("Tea", 15, "bo", "c").status() == 201  // And of Bo.
+    expect reader.get("/rankings").int_at("pages.0.score") == 2
+
+    expect post("Tea", 35, "di", "b").status() == 201  // Di undid Bo before Ann could.
+    expect reader.get("/rankings").int_at("pages.0.score") == 0
+  })
+}
+
+test "only a member who is signed in sees the rankings" with scenarios {
+  with_server(() => {
+    expect anonymous().get("/rankings").status() == 401
+    expect the_feed().get("/rankings").status() == 401
+
+    reader = sign_up("reader")
+    expect reader.post("/logout", "").status() == 204
+    expect reader.get("/rankings").status() == 401
+
+    returned = log_in("reader")
+    expect returned.get("/rankings").status() == 200
+    expect returned.delete("/me").status() == 204
+    expect returned.get("/rankings").status() == 401
   })
 }

@@ -1,11 +1,25 @@
 // The stored data, and the rules that every change to it follows.
 import server/saved_state { Tx }
 import server/store
+import ./disputes { Summary, summarize }
 import ./history { Revision, Sequence, Title }
 
-// The keys keep each page's revisions in sequence, whatever order they arrived in.
-pub type State { revisions: store.Table<(Text, Int), Revision> = store.Table() }
+pub type State {
+  // The keys keep each page's revisions in sequence, whatever order they arrived in.
+  revisions: store.Table<(Text, Int), Revision> = store.Table(),
+
+  // Each of these is worked out afresh from its page's whole history, so a late revision needs no
+  // special handling.
+  summaries: store.Table<Text, Summary, store.InMemory, SummaryIndexes> = store.Table(),
+}
+
 pub State is store.Tables
+
+data SummaryIndexes { rank: store.Index<(Int, Text)> }
+
+SummaryIndexes is store.Indexes<Text, Summary> {
+  fn add_keys(edit self, page: Text, summary: Summary) { @rank.add((-summary.score, page)) }
+}
 
 pub const database = saved_state.Database<State>.new()
 
@@ -20,13 +34,23 @@ pub fn State.record(edit self, page: Title, sequence: Sequence, revision: Revisi
   }
 
   @revisions.insert((page, sequence), revision)
+  @summaries.put(page, summarize(@history(page)))
   true
 }
 
+fn State.history(self, page: Str) -> List<Revision> { @revisions.all().under(page).values() }
+
+// Lists the pages from the highest score down, and by title where they tie.
+pub fn State.rankings(self, cursor: Str, limit: Int) -> store.Page<(Text, Summary)> {
+  @summaries.all_by(it => it.rank).page(cursor, limit, (page, summary) => some((page, summary)))
+}
+
 pub State is saved_state.Stored {
+  keeps_members = true
+
   fn rules(before: State, after: State, edit tx: Tx) {
     // A new table won't compile until it's listed here.
-    State { revisions } = after
+    State { revisions, summaries: _ } = after
 
     is_only_added_to = revisions.all_old_rows(before.revisions, _ => false)
     kept_revisions = tx.keeps_rule("a revision is never changed or removed", is_only_added_to)

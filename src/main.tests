@@ -137,3 +137,27 @@ test "only a member who is signed in sees the rankings" with scenarios {
     expect returned.get("/rankings").status() == 401
   })
 }
+
+// Several tasks post a history at once, last revision first, and each tries its own just once.
+fn post_all_at_once(page: Str, words: Str) -> List<Reply> {
+  history = history_of(words)
+  tasks.map_index(history.size, i => {
+    at = history.size - 1 - i
+    post(page, (at + 1) * 10, history[at].editor, history[at].fingerprint)
+  })
+}
+
+test "whatever fails, an acknowledged revision is kept, and a retry completes the page"
+    with scenarios {
+  with_server(() => {
+    reader = sign_up("reader")
+    replies = simulate(() => post_all_at_once("Tea", short_war))
+
+    for i, retry in post_all_at_once("Tea", short_war) {
+      expect retry.status() == 200 or (retry.status() == 201 and replies[i].end is not :status(201))
+    }
+
+    expect reader.get("/rankings").json_at("pages")
+      == `[{"page":"Tea","score":2,"disputes":1,"revisions":6}]`
+  })
+}

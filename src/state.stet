@@ -28,6 +28,17 @@ pub data Contradiction { sequence: Sequence }
 
 // Returns whether the revision is new. A repeat changes nothing.
 pub fn State.record(edit self, page: Title, sequence: Sequence, revision: Revision) -> Bool {
+  claim fails == ((old @revisions).row((page, sequence)) is some(known) and known != revision)
+  claim if succeeds { result == ((old @revisions).row((page, sequence)) is none) }
+  claim if succeeds and result {
+    @revisions.row((page, sequence)) == some(revision)
+      and @revisions.differs_only_at(old @revisions, (page, sequence))
+      and @summaries.row(page) == some(summarize(@history(page)))
+      and @summaries.differs_only_at(old @summaries, page)
+  } else {
+    identical(self, old self)
+  }
+
   if @revisions.get((page, sequence)) is some(known) {
     if known != revision { fail Contradiction { sequence } }
     return false

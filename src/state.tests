@@ -1,3 +1,6 @@
+import random
+import ./model
+
 const by_ann = Revision { editor: "ann", fingerprint: "a" }
 
 // Returns whether the rules allow this change to a State that has one revision. The routes never
@@ -18,4 +21,33 @@ test "a revision is never changed or removed" {
     ..by_ann,
     editor: "bo",
   }))
+}
+
+// Few editors and few texts, so that most histories have disputes.
+fn random_history(edit rng: random.Rng) -> List<Revision> {
+  (editors, texts) = (2 + rng.below(3), 2 + rng.below(5))
+  List.filled_by(1 + rng.below(40), _ => Revision {
+    editor: "e{rng.below(editors)}",
+    fingerprint: "t{rng.below(texts)}",
+  })
+}
+
+test "revisions in any order, and with repeats, rank as the model does" (seed: u64) {
+  var rng = random.new(seed), expected = List<(Text, Summary)>()
+  var deliveries = List<(Text, Int, Revision)>()
+  for page in ["Te", "Tea", "Tea/Green"] {
+    history = random_history(edit rng)
+    rounds = model.rounds(history)
+    expected.push(
+      (page, Summary { score: rounds.sum(), disputes: rounds.size, revisions: history.size })
+    )
+    for at, revision in history {
+      for _ in 0..1 + rng.below(2) { deliveries.push((page, at * 7, revision)) }
+    }
+  }
+
+  rng.shuffle(edit deliveries)
+  var state = State {}
+  for (page, sequence, revision) in deliveries { _ = state.record(page, sequence, revision) }
+  expect state.rankings("", 10).items == expected.sorted_by(((_, summary)) => -summary.score)
 }

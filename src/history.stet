@@ -9,3 +9,7 @@ pub type Sequence = Int where it >= 0
 
 // A page's history is a list of these, in the order of their sequence numbers.
 pub data Revision { editor: Alias, fingerprint: Fingerprint }
+
+// A page's history, with the sequence number of the revision at each position.
+pub data NumberedHistory { sequences: List<Int>, revisions: List<Revision> }
+  where sequences.size == revisions.size

@@ -11,12 +11,14 @@ import server/members
 import server/saved_state
 import ./accounts
 import ./feed
+import ./moderation
 import ./rankings
 import ./state { database }
 
 fn add_routes(edit router: http.Router<Text>) {
   accounts.add_routes(edit router)
   feed.add_routes(edit router)
+  moderation.add_routes(edit router)
   rankings.add_routes(edit router)
   router.health("/healthz", () => true)
 }
@@ -31,11 +33,12 @@ fn main() {
   host = settings.host("HOST") else "127.0.0.1"
   port = settings.port("PORT") else 8080
   feed_tokens = config.tokens_from_env("FEED_TOKENS")
-  http_config = http.Config { max_body: 65_536 }
+  http_config = http.Config { max_body: 65_536, staff_role: accounts.moderator_role }
 
   // Check the settings first, since opening the data may upgrade it, and that can't be undone.
   http_config.validate(host)
   with saved_state.Store = database.open() {
+    members.add_admin_from_env("ADMIN_NAME", "ADMIN_PASSWORD", database, accounts.admin_role)
     cores.each(config.core_count(port), _ => {
       http.serve(
         host,

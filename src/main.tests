@@ -7,7 +7,8 @@ import ./samples { history_of }
 const feed_token = "the-feed-token-for-tests"
 
 fn with_server(scene: fn()) {
-  scenarios.run(main, settings: ["FEED_TOKENS=wiki:{feed_token}"], scene)
+  settings = ["FEED_TOKENS=wiki:{feed_token}", "ADMIN_NAME=boss", "ADMIN_PASSWORD=boss password"]
+  scenarios.run(main, settings: settings, scene)
 }
 
 fn the_feed() -> TestClient {
@@ -41,6 +42,12 @@ fn enter(path: Str, name: Str) -> TestClient {
 fn sign_up(name: Str) -> TestClient { enter("/join", name) }
 
 fn log_in(name: Str) -> TestClient { enter("/login", name) }
+
+fn new_moderator(name: Str) -> TestClient {
+  member = sign_up(name)
+  expect log_in("boss").put("/moderators/{name}", "").status() == 204
+  member
+}
 
 const short_war = "cy:a ann:b bo:a ann:b bo:a ann:b"
 const long_war = "cy:a ann:b bo:a ann:b bo:a ann:b bo:a ann:b"
@@ -159,5 +166,52 @@ test "whatever fails, an acknowledged revision is kept, and a retry completes th
 
     expect reader.get("/rankings").json_at("pages")
       == `[{"page":"Tea","score":2,"disputes":1,"revisions":6}]`
+  })
+}
+
+test "a moderator sees the opposing sides and their revisions" with scenarios {
+  with_server(() => {
+    moderator = new_moderator("mod")
+    post_in_order("AC/DC", short_war)
+    post_in_order("Calm", "ann:a bo:b ann:a")
+
+    reply = moderator.get("/disputes?page=AC/DC")
+    expect reply.int_at("disputes.size") == 1 and reply.int_at("disputes.0.rounds") == 2
+    expect reply.json_at("disputes.0.sides.0")
+      == `{"editor":"ann","reverts":[`
+        + `{"sequence":40,"restored":20,"undid":[30]},{"sequence":60,"restored":40,"undid":[50]}]}`
+    expect reply.json_at("disputes.0.sides.1")
+      == `{"editor":"bo","reverts":[`
+        + `{"sequence":30,"restored":10,"undid":[20]},{"sequence":50,"restored":30,"undid":[40]}]}`
+    expect moderator.get("/disputes?page=Calm").body == `{"page":"Calm","disputes":[]}`
+    expect moderator.get("/disputes?page=AC").status() == 404
+  })
+}
+
+test "a member sees disputes only while an admin has them as a moderator" with scenarios {
+  with_server(() => {
+    (admin, moderator, member) = (log_in("boss"), new_moderator("mod"), sign_up("pat"))
+    post_in_order("Tea", short_war)
+    for client in [anonymous(), the_feed()] {
+      expect client.get("/disputes?page=Tea").status() == 401
+    }
+
+    for client in [member, moderator] { expect client.put("/moderators/pat", "").status() == 403 }
+    expect member.get("/disputes?page=Tea").status() == 403
+
+    expect admin.put("/moderators/pat", "").status() == 204
+    expect moderator.delete("/moderators/pat").status() == 403
+    expect member.get("/disputes?page=Tea").status() == 200
+
+    expect admin.delete("/moderators/pat").status() == 204
+    expect member.get("/disputes?page=Tea").status() == 403
+    expect admin.put("/moderators/nobody", "").status() == 404
+    expect admin.delete("/moderators/boss").status() == 403
+  })
+}
+
+test "not even an admin can post a revision" with scenarios {
+  with_server(() => {
+    expect log_in("boss").post("/revisions", revision_json("Tea", 1, "ann", "a")).status() == 401
   })
 }

@@ -1,8 +1,9 @@
 // The stored data, and the rules that every change to it follows.
+import server/http { Staff }
 import server/saved_state { Tx }
 import server/store
 import ./disputes { Summary, summarize }
-import ./history { Revision, Sequence, Title }
+import ./history { NumberedHistory, Revision, Sequence, Title }
 
 pub type State {
   // The keys keep each page's revisions in sequence, whatever order they arrived in.
@@ -50,6 +51,14 @@ pub fn State.record(edit self, page: Title, sequence: Sequence, revision: Revisi
 }
 
 fn State.history(self, page: Str) -> List<Revision> { @revisions.all().under(page).values() }
+
+// This is the only way that an alias leaves this module, so it takes a moderator, whom only the
+// server's own check of a caller can supply. Returns none if the page has no revisions.
+pub fn State.numbered_history(self, page: Str, _moderator: Staff<Text>) -> NumberedHistory? {
+  sequences = @revisions.all().under(page).map(row => row.key().1)
+  if sequences.is_empty() { return none }
+  NumberedHistory { sequences, revisions: @history(page) }
+}
 
 // Lists the pages from the highest score down, and by title where they tie.
 pub fn State.rankings(self, cursor: Str, limit: Int) -> store.Page<(Text, Summary)> {

@@ -43,3 +43,34 @@ pub fn report_disputes(history: NumberedHistory) -> List<DisputeReport> {
   )
   reports
 }
+
+// `restored` is the latest earlier revision with the same text.
+pub data RevisionReport {
+  sequence: Int,
+  editor: Text,
+  fingerprint: Text,
+  restored: Int?,
+  undone_by: Int?,
+}
+
+pub RevisionReport is Json { writes_null = true }
+
+// Reports on the revisions at the positions `start..end`.
+pub fn report_revisions(history: NumberedHistory, start: Size, end: Size) -> List<RevisionReport> {
+  require start <= end <= history.revisions.size
+
+  NumberedHistory { sequences, revisions } = history
+  (restored, undoers) = (find_restored(revisions), find_undoers(revisions))
+  var reports = List<RevisionReport>()
+  for at in start..end {
+    reports.push(RevisionReport {
+      sequence: sequences[at],
+      editor: revisions[at].editor,
+      fingerprint: revisions[at].fingerprint,
+      restored: restored[at].map(version => sequences[version]),
+      undone_by: undoers[at].map(revert => sequences[revert]),
+    })
+  }
+
+  reports
+}

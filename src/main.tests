@@ -1,6 +1,8 @@
 // These tests run the real server on a simulated network, disk and clock.
 import json
 import tasks
+import server/access_test { Customer }
+import server/request_search
 import server/scenarios { Reply, TestClient, anonymous, as_user, power_loss, start }
 import ./samples { history_of }
 
@@ -214,4 +216,58 @@ test "not even an admin can post a revision" with scenarios {
   with_server(() => {
     expect log_in("boss").post("/revisions", revision_json("Tea", 1, "ann", "a")).status() == 401
   })
+}
+
+test "a moderator reads a page's history, with what each revision restored and who undid it"
+    with scenarios {
+  with_server(() => {
+    moderator = new_moderator("mod")
+    post_in_order("Tea", "ann:a vandal:x bo:a")
+
+    first = moderator.get("/revisions?page=Tea&limit=2")
+    expect first.int_at("revisions.size") == 2 and first.int_at("next") == 30
+    expect first.json_at("revisions.1")
+      == `{"sequence":20,"editor":"vandal","fingerprint":"x","restored":null,"undone_by":30}`
+
+    rest = moderator.get("/revisions?page=Tea&from=30")
+    expect rest.json_at("next") == "null"
+    expect rest.json_at("revisions")
+      == `[{"sequence":30,"editor":"bo","fingerprint":"a","restored":10,"undone_by":null}]`
+    expect moderator.get("/revisions?page=Tea&from=31").json_at("revisions") == "[]"
+    expect moderator.get("/revisions?page=Coffee").status() == 404
+    expect sign_up("pat").get("/revisions?page=Tea").status() == 403
+  })
+}
+
+// Everyone shares the same pages, so the next two tests are about roles. They find each route by
+// themselves, including any that's added later.
+fn set_up_customer(name: Str) -> Customer {
+  (admin, moderator, reader) = (log_in("boss"), new_moderator("{name}-mod"), sign_up(name))
+  post_in_order(name, short_war)
+  for path in ["/disputes", "/revisions"] {
+    expect moderator.get("{path}?page={name}").status() == 200
+  }
+
+  _ = sign_up("{name}-spare")
+  expect admin.put("/moderators/{name}-spare", "").status() == 204
+  expect admin.delete("/moderators/{name}-spare").status() == 204
+  Customer {
+    people: [admin, moderator, reader, the_feed()],
+    refused: [
+      (moderator, "/moderators/*"),
+      (moderator, "POST /* except /join /login /logout"),
+      (reader, "/* except /rankings /join /login /logout /me /healthz"),
+      (the_feed(), "GET PUT DELETE /* except /healthz"),
+    ],
+  }
+}
+
+test "each route refuses those who may not use it" with scenarios {
+  set_time_limit(5m)
+  access_test.run(with_server, set_up_customer, [:shared("/*")])
+}
+
+test "no sequence of requests breaks a rule or causes a panic" (seed: request_search.Seed)
+    with scenarios {
+  request_search.run(with_server, seed, set_up_customer)
 }

@@ -3,11 +3,15 @@ import error
 import json { Json }
 import server/http { Request, Staff }
 import server/verbs { Verbs }
-import ./evidence { DisputeReport }
-import ./history { Title }
+import ./evidence { DisputeReport, RevisionReport }
+import ./history { Sequence, Title }
+import ./rankings { PageSize }
 import ./state { database }
 
-pub fn add_routes(edit router: http.Router<Text>) { router.read("GET /disputes", list_disputes) }
+pub fn add_routes(edit router: http.Router<Text>) {
+  router.read("GET /disputes", list_disputes)
+  router.read("GET /revisions", list_revisions)
+}
 
 // A title goes in the query, since it may be "AC/DC" or "..", which a path would mangle.
 data OfPage is http.Query { page: Title }
@@ -18,5 +22,23 @@ fn list_disputes(moderator: Staff<Text>, request: Request, wanted: OfPage) -> Di
   database.read(request, state => {
     history = error.found(state.numbered_history(wanted.page, moderator))
     Disputes { page: wanted.page, disputes: evidence.report_disputes(history) }
+  })
+}
+
+data WantedRevisions is http.Query { page: Title, from: Sequence = 0, limit: PageSize = 50 }
+
+data Revisions { page: Text, revisions: List<RevisionReport>, next: Int? }
+Revisions is Json { writes_null = true }
+
+fn list_revisions(moderator: Staff<Text>, request: Request, wanted: WantedRevisions) -> Revisions {
+  database.read(request, state => {
+    history = error.found(state.numbered_history(wanted.page, moderator))
+    start = history.sequences.partition_point(sequence => sequence < wanted.from)
+    end = min(start + wanted.limit, history.sequences.size)
+    Revisions {
+      page: wanted.page,
+      revisions: evidence.report_revisions(history, start, end),
+      next: history.sequences.get(end),
+    }
   })
 }

@@ -6,12 +6,17 @@ import server/config
 import server/http { Request, Response, SignedIn }
 import server/verbs { Verbs }
 import ./history { Alias, Fingerprint, Revision, Sequence, Title }
-import ./state { Contradiction, database }
+import ./state { Refusal, database }
 
-// A feed's token works on these routes alone, and nothing else works on them.
+// A feed's token works on these routes alone, and nothing else works on them. They get more CPU
+// time than usual, since scoring one of the longest pages takes most of the default.
 pub fn add_routes(edit router: http.Router<Text>) {
-  router.with(http.Options { caller_kinds: ["feed"] }, group => {
+  router.with(http.Options { caller_kinds: ["feed"], cpu: 1s }, group => {
     group.write("POST /revisions", post_revision)
+    group.with(
+      http.Options { max_body: 4 << 20 },
+      large => large.write("POST /histories", post_history),
+    )
   })
 }
 
@@ -26,22 +31,44 @@ data PostedRevision is Json {
   fingerprint: Fingerprint,
 }
 
-data Receipt is Json { added: Int }
-
 fn post_revision(feed: SignedIn<Text>, request: Request, posted: PostedRevision) -> Response {
   revision = Revision { editor: posted.editor, fingerprint: posted.fingerprint }
-  database.write(request, feed, (state, _) => {
-    is_new = state.record(posted.page, posted.sequence, revision) catch Contradiction(e) {
-      fail error.conflict(
-        "revision {e.sequence} was already posted with other content",
-        code: "contradiction",
-      )
-    }
+  record(feed, request, posted.page, [(posted.sequence, revision)])
+}
 
-    if is_new {
-      http.json_of(201, Receipt { added: 1 })
-    } else {
-      http.json_of(200, Receipt { added: 0 })
-    }
+data HistoryEntry is Json { sequence: Sequence, editor: Alias, fingerprint: Fingerprint }
+type HistoryEntries = List<HistoryEntry> where it.size <= 5_000, "can have at most 5,000 revisions"
+data PostedHistory is Json { page: Title, revisions: HistoryEntries }
+
+// Scoring a page takes time in proportion to its length, so a long history is best posted here,
+// where it's scored once for the whole request.
+fn post_history(feed: SignedIn<Text>, request: Request, posted: PostedHistory) -> Response {
+  revisions = posted.revisions.map(
+    entry => (entry.sequence, Revision { editor: entry.editor, fingerprint: entry.fingerprint })
+  )
+  record(feed, request, posted.page, revisions)
+}
+
+data Receipt is Json { added: Int }
+
+fn record(
+  feed: SignedIn<Text>,
+  request: Request,
+  page: Title,
+  revisions: [(Sequence, Revision)],
+) -> Response {
+  database.write(request, feed, (state, _) => {
+    added = state.record(page, revisions) catch refusal { fail conflict_for(refusal) }
+    http.json_of(if added > 0 { 201 } else { 200 }, Receipt { added })
   })
+}
+
+fn conflict_for(refusal: Refusal) -> error.Error {
+  match refusal {
+    :contradiction(sequence) => error.conflict(
+      "revision {sequence} was already posted with other content",
+      code: "contradiction",
+    )
+    :page_full => error.conflict("the page can't hold that many revisions", code: "page_full")
+  }
 }

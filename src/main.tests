@@ -37,6 +37,23 @@ fn post_in_order(page: Str, words: Str) {
   }
 }
 
+// Posts numbered revisions in one request.
+fn post_history(page: Str, sequences: [Int], words: Str) -> Reply {
+  var entries = List<Text>()
+  for at, revision in history_of(words) {
+    entries.push(
+      json.object()
+        .put("sequence", sequences[at])
+        .put("editor", revision.editor)
+        .put("fingerprint", revision.fingerprint)
+        .finish()
+    )
+  }
+
+  the_feed()
+    .post("/histories", "\{\"page\":{json.quote(page)},\"revisions\":[{entries.join(",")}]}")
+}
+
 fn enter(path: Str, name: Str) -> TestClient {
   as_user(name).with_login(anonymous().post(path, "name={name}&password={name}+password", :form))
 }
@@ -239,11 +256,29 @@ test "a moderator reads a page's history, with what each revision restored and w
   })
 }
 
+test "a history is posted in one request, in any order, and is saved whole or not at all"
+    with scenarios {
+  with_server(() => {
+    reader = sign_up("reader")
+    expect post_history("Tea", [], "").int_at("added") == 0
+    expect post_history("Tea", [1, 1], "cy:a cy:b").status() == 409
+    expect reader.get("/rankings").json_at("pages") == "[]"
+
+    expect post_history("Tea", [6, 1, 3, 1], "ann:b cy:a bo:a cy:a").int_at("added") == 3
+    expect post_history("Tea", [2, 3], "di:x di:y").text_at("error") == "contradiction"
+    expect post_history("Tea", [1, 2, 3, 4, 5, 6], short_war).int_at("added") == 3
+    expect post_history("Tea", [1, 2, 3, 4, 5, 6], short_war).status() == 200
+    expect reader.get("/rankings").json_at("pages")
+      == `[{"page":"Tea","score":2,"disputes":1,"revisions":6}]`
+  })
+}
+
 // Everyone shares the same pages, so the next two tests are about roles. They find each route by
 // themselves, including any that's added later.
 fn set_up_customer(name: Str) -> Customer {
   (admin, moderator, reader) = (log_in("boss"), new_moderator("{name}-mod"), sign_up(name))
   post_in_order(name, short_war)
+  expect post_history(name, [70, 80], "bo:a ann:b").status() == 201
   for path in ["/disputes", "/revisions"] {
     expect moderator.get("{path}?page={name}").status() == 200
   }

@@ -24,30 +24,41 @@ SummaryIndexes is store.Indexes<Text, Summary> {
 
 pub const database = saved_state.Database<State>.new()
 
-// A different revision already has this sequence number on the page.
-pub data Contradiction { sequence: Sequence }
+// Other writers wait while a page is scored, and this keeps that wait well within a change's limit.
+const max_page_revisions = 200_000
 
-// Returns whether the revision is new. A repeat changes nothing.
-pub fn State.record(edit self, page: Title, sequence: Sequence, revision: Revision) -> Bool {
-  claim fails == ((old @revisions).row((page, sequence)) is some(known) and known != revision)
-  claim if succeeds { result == ((old @revisions).row((page, sequence)) is none) }
-  claim if succeeds and result {
-    @revisions.row((page, sequence)) == some(revision)
-      and @revisions.differs_only_at(old @revisions, (page, sequence))
-      and @summaries.row(page) == some(summarize(@history(page)))
-      and @summaries.differs_only_at(old @summaries, page)
-  } else {
-    identical(self, old self)
+// A `contradiction` has the sequence number under which the page already has a different revision.
+pub type Refusal = contradiction(Sequence) | page_full
+
+// Adds the revisions that are new, and returns how many that was. If it fails, so must the change
+// that it's in, which then saves none of them.
+pub fn State.record(edit self, page: Title, posted: [(Sequence, Revision)]) -> Size {
+  claim if succeeds {
+    every (sequence, revision) in posted { @revisions.row((page, sequence)) == some(revision) }
   }
 
-  if @revisions.get((page, sequence)) is some(known) {
-    if known != revision { fail Contradiction { sequence } }
-    return false
+  claim if succeeds {
+    if result == 0 {
+      identical(self, old self)
+    } else {
+      @summaries.row(page) == some(summarize(@history(page)))
+    }
   }
 
-  @revisions.insert((page, sequence), revision)
+  var added = 0
+  for (sequence, revision) in posted {
+    if @revisions.get((page, sequence)) is some(known) {
+      if known != revision { fail Refusal.contradiction(sequence) }
+    } else {
+      @revisions.insert((page, sequence), revision)
+      added += 1
+    }
+  }
+
+  if added == 0 { return 0 }
+  if @revisions.count_under(page) > max_page_revisions { fail Refusal.page_full }
   @summaries.put(page, summarize(@history(page)))
-  true
+  added
 }
 
 fn State.history(self, page: Str) -> List<Revision> { @revisions.all().under(page).values() }

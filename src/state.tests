@@ -7,7 +7,7 @@ const by_ann = Revision { editor: "ann", fingerprint: "a" }
 // break a rule, so nothing else would notice if one were weakened.
 fn is_allowed(change: fn(edit State)) -> Bool {
   var before = State {}
-  _ = before.record("Tea", 1, by_ann)
+  _ = before.record("Tea", [(1, by_ann)])
   var after = copy before, tx = saved_state.fake_tx("wiki", Moment.epoch())
   change(edit after)
   saved_state.run_rules(before, after, edit tx)
@@ -48,6 +48,6 @@ test "revisions in any order, and with repeats, rank as the model does" (seed: u
 
   rng.shuffle(edit deliveries)
   var state = State {}
-  for (page, sequence, revision) in deliveries { _ = state.record(page, sequence, revision) }
+  for (page, sequence, revision) in deliveries { _ = state.record(page, [(sequence, revision)]) }
   expect state.rankings("", 10).items == expected.sorted_by(((_, summary)) => -summary.score)
 }

@@ -1,5 +1,6 @@
 import random
 import ./model
+import ./samples { random_history }
 
 const by_ann = Revision { editor: "ann", fingerprint: "a" }
 
@@ -21,15 +22,6 @@ test "a revision is never changed or removed" {
     ..by_ann,
     editor: "bo",
   }))
-}
-
-// Few editors and few texts, so that most histories have disputes.
-fn random_history(edit rng: random.Rng) -> List<Revision> {
-  (editors, texts) = (2 + rng.below(3), 2 + rng.below(5))
-  List.filled_by(1 + rng.below(40), _ => Revision {
-    editor: "e{rng.below(editors)}",
-    fingerprint: "t{rng.below(texts)}",
-  })
 }
 
 test "revisions in any order, and with repeats, rank as the model does" (seed: u64) {

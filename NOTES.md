@@ -23,3 +23,14 @@ SPEC.md is a brief, so each of these was decided here. The owner may want anothe
 5. Revisions that arrive late or twice give the same results as revisions that arrive once, in order.
 6. Only moderators see who is on each side, and only the feed can add revisions.
 7. A revision that was acknowledged is never lost or rewritten.
+
+## Other rules
+- If two different revisions are posted under one number, the first to arrive is kept. That and a
+  full page are the only cases in which the order of arrival matters.
+- Titles, aliases and fingerprints are compared byte for byte, so the feed has to spell each one way.
+- A sequence number is a whole number from 0 up, and belongs to its page.
+- A revert of several people's edits counts once against each of them, apart from its own editor.
+- Every page that has a revision is ranked, even with a score of 0. Ties go by title.
+- A page whose score changes while someone is paging through the rankings may be shown twice, or missed.
+- Anyone may sign up. A feed's token can't read anything, and no member can post a revision.
+- An admin is also a moderator, and can't be dismissed.

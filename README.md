@@ -1,4 +1,89 @@
 # Encyclopedia Revert Watch
 
-An HTTP service that finds undone edits from repeated content fingerprints, and ranks encyclopedia
-pages by sustained back-and-forth disagreement. So far, it stores the revisions that a feed posts.
+An HTTP service that tells a busy article from a fight. A feed posts each revision's page, sequence
+number, editor alias and content fingerprint. The service works out which edits were undone, finds
+the editors who keep undoing each other, and ranks the pages by that.
+
+## How pages are scored
+- A **revert** is a revision whose fingerprint the page has had before. It goes back to the latest
+  such revision, and undoes the edits in between that no earlier revert removed. If several of
+  those have the same text, only the first counts, so an edit that changed nothing, or just cleaned
+  up after someone else, isn't held against whoever reverts past it.
+- Two editors are in a **dispute** once each has undone the other in at least two reverts.
+- A dispute's **rounds** are the smaller of their two counts of reverts, and a page's **score** is
+  the sum of its disputes' rounds.
+
+NOTES.md has the open questions about these rules.
+
+## Running it
+Build it with `stet build`, and start it:
+
+    FEED_TOKENS=wiki:[REDACTED] ADMIN_NAME=boss ADMIN_PASSWORD='a long password' tmp/main
+
+`FEED_TOKENS` is a comma-separated list of `name:token` pairs. The admin is added at the first
+start. `HOST`, `PORT` and `DATA` default to 127.0.0.1, 8080 and the folder data/.
+
+Post a short edit war, and look at it:
+
+    n=0
+    for edit in cy:a ann:b bo:a ann:b bo:a ann:b; do
+      n=$((n + 1))
+      curl 127.0.0.1:8080/revisions -H 'Authorization: Bearer [REDACTED]' --json \
+        "{\"page\":\"Tea\",\"sequence\":$n,\"editor\":\"${edit%:*}\",\"fingerprint\":\"${edit#*:}\"}"
+    done
+
+    token=$(curl -s 127.0.0.1:8080/login --json '{"name":"boss","password":"a long password"}' |
+      sed 's/.*"token":"\([^"]*\)".*/\1/')
+    curl 127.0.0.1:8080/rankings -H "Authorization: Bearer $token"
+    curl '127.0.0.1:8080/disputes?page=Tea' -H "Authorization: Bearer $token"
+
+The last two answer, apart from the spacing:
+
+    {"pages":[{"page":"Tea","score":2,"disputes":1,"revisions":6}],"next":null}
+
+    {"page":"Tea","disputes":[{"rounds":2,"sides":[
+      {"editor":"ann","reverts":[{"sequence":4,"restored":2,"undid":[3]},{"sequence":6,"restored":4,"undid":[5]}]},
+      {"editor":"bo","reverts":[{"sequence":3,"restored":1,"undid":[2]},{"sequence":5,"restored":3,"undid":[4]}]}]}]}
+
+## Routes
+| Route | Who | What it does |
+|-|-|-|
+| `POST /revisions` | the feed | Adds `{page, sequence, editor, fingerprint}`. It answers `{added}`, with 201 if it's new and 200 for a repeat, or 409 `contradiction` if that number has a different revision |
+| `POST /histories` | the feed | The same for `{page, revisions: [{sequence, editor, fingerprint}]}`, up to 5,000 at once. All are saved or none |
+| `GET /rankings` | anyone signed in | Pages from the highest score down, with no aliases |
+| `GET /disputes?page=` | moderators | Each dispute's two sides and their reverts, longest first |
+| `GET /revisions?page=` | moderators | The history, with what each revision `restored` and which it was `undone_by` |
+| `PUT`, `DELETE /moderators/:name` | the admin | Appoints or dismisses a moderator |
+| `POST /join`, `POST /login` | anyone | Takes `{name, password}`, and answers with a bearer `token` |
+| `POST /logout`, `DELETE /me` | anyone signed in | Ends the session, or removes the account |
+| `GET /healthz` | anyone | Says that the server is up |
+
+`GET /rankings` and `GET /revisions` take a `limit`, which is 50 by default and 200 at most. Pass a
+reply's `next` as `from` to get the rest.
+
+A title may have 512 bytes, and an alias or a fingerprint 256. A page holds 200,000 revisions, and
+after that a new one gets 409 `page_full`. Revisions are kept in memory as well as on disk. Each
+post scores its page afresh, which takes about 25 ms for a full page, or 150 ms with the longest
+aliases and fingerprints, so load old revisions through `/histories`.
+
+## What's proved, and what's tested
+Proved, for any history of a page:
+- The edits found to be undone are exactly those that the rule above names. None is undone twice,
+  and one that changed nothing is never undone.
+- The disputes found are exactly the pairs who have each undone the other twice or more. Each pair
+  is listed once, and each side has all of its reverts of the other and no others.
+- An editor who undoes only their own edits is in no dispute. Nor is one who never goes back to an
+  earlier text, however often others clean up after them.
+- The score is the sum of the rounds, and is above 0 just when the page has a dispute.
+
+Proved of the stored data, taking the store's own code on trust:
+- No route changes or removes a revision.
+- When recording a post succeeds, all of its revisions are in the store, and if any was new, the
+  page's score is worked out from its whole stored history.
+
+Only tested:
+- That late, repeated and simultaneous posts give the same results. Shuffled histories are compared
+  with a plain model.
+- That an acknowledged revision survives crashes and disk faults, and which posts are refused.
+- The order of the rankings, and turning the findings into the replies.
+- Who may use each route.

@@ -60,6 +60,10 @@ pub spec fn is_restored_by(history: [Revision], restored: Size?, at: Int) -> Boo
 // Returns, for each revision, the revert that removed it.
 fn find_removers(history: [Revision]) -> List<Size?> {
   claim result.size == history.size
+  claim every remover in result {
+    if remover is some(revert) { revert < history.size }
+  }
+
   claim every target in 0..history.size {
     every revert in 0..history.size {
       (result[target] == some(revert)) == removes(history, revert, target)
@@ -130,6 +134,10 @@ spec fn is_remover_so_far(history: [Revision], remover: Size?, target: Int, end:
 // Returns, for each revision, the revert that undid it.
 pub fn find_undoers(history: [Revision]) -> List<Size?> {
   claim result.size == history.size
+  claim every undoer in result {
+    if undoer is some(revert) { revert < history.size }
+  }
+
   claim every target in 0..history.size {
     every revert in 0..history.size {
       (result[target] == some(revert)) == undoes(history, revert, target)

@@ -45,3 +45,20 @@ test "a page's score adds up the rounds of its disputes" {
 test "three editors who undo each other in a circle have no dispute" {
   expect score("di:a ann:b bo:a cy:b ann:a bo:b cy:a ann:b bo:a cy:b") == 0
 }
+
+test "editors who take turns to try a change and withdraw it have no dispute" {
+  expect summarize(history_of("cy:a" + " ann:b ann:a bo:c bo:a".repeat(4)))
+    == Summary { score: 0, disputes: 0, revisions: 17 }
+  expect summarize(history_of("cy:a" + " ann:b ann:b2 ann:a bo:c bo:c2 bo:a".repeat(5)))
+    == Summary { score: 0, disputes: 0, revisions: 31 }
+}
+
+test "two fights on one page don't hide each other" {
+  expect score("cy:a" + " ann:b bo:a di:c ed:a".repeat(20)) == 38
+
+  history = history_of("cy:a" + " ann:b ann:b2 bo:a di:c di:c2 ed:a".repeat(4))
+  expect summarize(history).score == 6
+  expect find_disputes(history)
+      .map(found => (found.first.editor, found.second.editor, found.rounds()))
+    == [("ann", "bo", 3), ("di", "ed", 3)]
+}

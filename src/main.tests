@@ -4,6 +4,7 @@ import tasks
 import server/access_test { Customer }
 import server/request_search
 import server/scenarios { Reply, TestClient, anonymous, as_user, power_loss, start }
+import ./evidence { DisputeReport }
 import ./samples { history_of }
 
 const feed_token = "the-feed-token-for-tests"
@@ -204,6 +205,30 @@ test "a moderator sees the opposing sides and their revisions" with scenarios {
         + `{"sequence":30,"restored":10,"undid":[20]},{"sequence":50,"restored":30,"undid":[40]}]}`
     expect moderator.get("/disputes?page=Calm").body == `{"page":"Calm","disputes":[]}`
     expect moderator.get("/disputes?page=AC").status() == 404
+  })
+}
+
+test "a moderator sees each of two fights, whichever way round they were posted" with scenarios {
+  with_server(() => {
+    moderator = new_moderator("mod")
+    history = history_of("cy:a" + " ann:b bo:a di:c ed:a".repeat(3))
+    for at, revision in history {
+      expect post("Forward", at + 1, revision.editor, revision.fingerprint).status() == 201
+    }
+
+    for at, revision in reverse history {
+      expect post("Backward", at + 1, revision.editor, revision.fingerprint).status() == 201
+    }
+
+    for rank, page in ["Backward", "Forward"] {
+      expect moderator.get("/rankings").int_at("pages.{rank}.score") == 4
+      reply = moderator.get("/disputes?page={page}")
+      disputes = json.decode<List<DisputeReport>>(reply.json_at("disputes"))
+      expect disputes.map(dispute => dispute.rounds) == [2, 2]
+      sides = disputes.flat_map(dispute => dispute.sides)
+      expect sides.map(side => "{side.editor} {side.reverts.map(revert => revert.sequence)}")
+        == ["ann [6, 10]", "bo [3, 7, 11]", "di [8, 12]", "ed [5, 9, 13]"]
+    }
   })
 }
 

@@ -1,10 +1,10 @@
 import ./samples { history_of }
 
-// Writes "1<2" if the revision at position 1 was undone by the one at position 2.
-fn undone(words: Str) -> Text {
+// Writes "1<2" if revision 1 was undone by revision 2. They're numbered from `first`.
+fn undone(words: Str, first: Int = 0) -> Text {
   var found = List<Text>()
   for target, undoer in find_undoers(history_of(words)) {
-    if undoer is some(revert) { found.push("{target}<{revert}") }
+    if undoer is some(revert) { found.push("{first + target}<{first + revert}") }
   }
 
   found.join(" ")
@@ -42,4 +42,18 @@ test "an edit that changed nothing neither undoes nor is undone" {
 test "withdrawing an edit doesn't undo whoever cleaned up in the meantime" {
   expect undone("ann:a bo:b vandal:x cy:b bo:a") == "1<4 2<3"
   expect undone("ann:a bo:b vandal:x cy:b vandal:x cy:b bo:a") == "1<6 2<3 3<4 4<5"
+}
+
+test "putting a text back undoes the edit that took it off, and not a later withdrawal" {
+  expect undone("cy:a" + " ann:b ann:a bo:c bo:a".repeat(4), first: 1)
+    == "2<3 3<6 4<5 5<8 6<7 7<10 8<9 9<12 10<11 11<14 12<13 13<16 14<15 16<17"
+}
+
+test "one revert can put a text back and wipe out another" {
+  expect undone("cy:a ann:b bo:a di:c ed:a ann:b di:c", first: 1) == "2<3 3<6 4<5 5<7 6<7"
+}
+
+test "a revert undoes a text's author, and not those who only kept it there" {
+  expect undone("cy:a ann:b vandal:x bo:b ann:a", first: 1) == "2<5 3<4"
+  expect undone("cy:a ann:b bo:b di:a", first: 1) == "2<4"
 }

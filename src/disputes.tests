@@ -1,3 +1,4 @@
+import random
 import ./samples { history_of }
 
 fn score(words: Str) -> Int { summarize(history_of(words)).score }
@@ -61,4 +62,41 @@ test "two fights on one page don't hide each other" {
   expect find_disputes(history)
       .map(found => (found.first.editor, found.second.editor, found.rounds()))
     == [("ann", "bo", 3), ("di", "ed", 3)]
+}
+
+// One editor makes a change to the text "base", in several saves, and another takes it off.
+fn round_of(adder: Str, remover: Str, change: Str, saves: Int) -> Text {
+  List.filled_by(saves, save => " {adder}:{change}.{save}").join("") + " {remover}:base"
+}
+
+test "editors who only withdraw their own changes have no conflict, in any turns" (seed: u64) {
+  var rng = random.new(seed), words = "cy:base"
+  for _ in 0..rng.below(30) {
+    (editor, saves) = ("e{rng.below(3)}", 1 + rng.below(3))
+    words += round_of(editor, editor, "{editor}-{saves}", saves)
+  }
+
+  expect find_conflicts(history_of(words)).is_empty()
+}
+
+test "separate pairs get the rounds that they fought, however they're interleaved" (seed: u64) {
+  var rng = random.new(seed), rounds = List<Text>(), expected = List<(Text, Text, Int)>()
+  for pair in 0..1 + rng.below(4) {
+    (adder, remover) = ("adder{pair}", "remover{pair}")
+
+    // Every removal is a revert, and so is adding a change for any but the first time.
+    var times_put_back = 0
+    for change in 0..1 + rng.below(2) {
+      (repeats, saves) = (rng.below(5), 1 + rng.below(3))
+      rounds.grow_by(1 + repeats, round_of(adder, remover, "{pair}-{change}", saves))
+      times_put_back += repeats
+    }
+
+    if times_put_back >= 2 { expected.push((adder, remover, times_put_back)) }
+  }
+
+  rng.shuffle(edit rounds)
+  found = find_disputes(history_of("cy:base" + rounds.join("")))
+    .map(dispute => (dispute.first.editor, dispute.second.editor, Int(dispute.rounds())))
+  expect found.sorted() == expected
 }

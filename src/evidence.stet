@@ -2,7 +2,8 @@
 import json { Json }
 import ./disputes { Side, find_disputes }
 import ./history { NumberedHistory }
-import ./undoing { find_restored, find_undoers }
+import ./lineage { find_restored }
+import ./undoing { find_undoers }
 
 // `undid` has just the opponent's edits, though the revert may have undone other people's too.
 pub data RevertReport is Json { sequence: Int, restored: Int, undid: List<Int> }

@@ -1,12 +1,7 @@
 // Works out which edits were undone, and by which reverts. Revisions are named here by their
 // positions in the page's history.
 import ./history { Revision }
-
-pub spec fn same_text(history: [Revision], a: Int, b: Int) -> Bool {
-  0 <= a < history.size
-    and 0 <= b < history.size
-    and history[a].fingerprint == history[b].fingerprint
-}
+import ./lineage { find_restored, same_text }
 
 // The text of `revert` was on the page before `target`, and hasn't been since.
 pub spec fn goes_back_past(history: [Revision], revert: Int, target: Int) -> Bool {
@@ -26,34 +21,6 @@ pub spec fn removes(history: [Revision], revert: Int, target: Int) -> Bool {
 pub spec fn undoes(history: [Revision], revert: Int, target: Int) -> Bool {
   removes(history, revert, target) and every earlier in 0..target {
     not (same_text(history, earlier, target) and removes(history, revert, earlier))
-  }
-}
-
-// Returns, for each revision, the latest earlier one with the same text.
-pub fn find_restored(history: [Revision]) -> List<Size?> {
-  claim result.size == history.size
-  claim every at in 0..history.size { is_restored_by(history, result[at], at) }
-
-  var restored = List<Size?>(), latest = Map<Str, Size>()
-  for at, revision in history {
-    invariant every text, last in latest { last < at and history[last].fingerprint == text }
-    invariant every done in 0..at {
-      latest.get(history[done].fingerprint) is some(last) and last >= done
-    }
-
-    restored.push(latest.get(revision.fingerprint))
-    latest[revision.fingerprint] = at
-  }
-
-  restored
-}
-
-pub spec fn is_restored_by(history: [Revision], restored: Size?, at: Int) -> Bool {
-  match restored {
-    some(latest) => latest < at
-      and same_text(history, latest, at)
-      and every since in latest + 1..at { not same_text(history, since, at) }
-    none => every earlier in 0..at { not same_text(history, earlier, at) }
   }
 }
 

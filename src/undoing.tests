@@ -10,11 +10,6 @@ fn undone(words: Str, first: Int = 0) -> Text {
   found.join(" ")
 }
 
-test "a revision restores the latest one with its text" {
-  expect find_restored(history_of("ann:a bo:b ann:a bo:b cy:a"))
-    == [none, none, some(0), some(1), some(2)]
-}
-
 test "new text undoes nothing" {
   expect undone("") == ""
   expect undone("ann:a bo:b ann:c bo:d") == ""

@@ -23,6 +23,10 @@ SPEC.md is a brief, so each of these was decided here. The owner may want anothe
 5. Revisions that arrive late or twice give the same results as revisions that arrive once, in order.
 6. Only moderators see who is on each side, and only the feed can add revisions.
 7. A revision that was acknowledged is never lost or rewritten.
+8. Editors who only make, withdraw and remake their own separate changes are never in a dispute,
+   however they take turns.
+9. Separate pairs who each add and remove their own change to one version get the same disputes and
+   rounds, however their rounds are interleaved.
 
 ## Other rules
 - If two different revisions are posted under one number, the first to arrive is kept. That and a

@@ -5,10 +5,14 @@ number, editor alias and content fingerprint. The service works out which edits 
 the editors who keep undoing each other, and ranks the pages by that.
 
 ## How pages are scored
+- A new text **builds on** the one that it replaced, and on all that that one builds on. A text is
+  **taken off** the page by the next revision that doesn't build on it.
 - A **revert** is a revision whose fingerprint the page has had before. It goes back to the latest
-  such revision, and undoes the edits in between that no earlier revert removed. If several of
-  those have the same text, only the first counts, so an edit that changed nothing, or just cleaned
-  up after someone else, isn't held against whoever reverts past it.
+  such revision, and **undoes**:
+  - the edit that took that revision's text off, if one did
+  - each edit that added a text, or put one back, which the revert takes off.
+- So it doesn't undo an edit that changed nothing, or that only withdrew or cleaned up a different
+  change. An edit that's already counted as undone isn't counted again.
 - Two editors are in a **dispute** once each has undone the other in at least two reverts.
 - A dispute's **rounds** are the smaller of their two counts of reverts, and a page's **score** is
   the sum of its disputes' rounds.

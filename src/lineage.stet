@@ -8,6 +8,13 @@ pub spec fn same_text(history: [Revision], a: Int, b: Int) -> Bool {
     and history[a].fingerprint == history[b].fingerprint
 }
 
+// `version` is the latest revision before `revert` with the same text.
+pub spec fn restores(history: [Revision], revert: Int, version: Int) -> Bool {
+  version < revert
+    and same_text(history, version, revert)
+    and every since in version + 1..revert { not same_text(history, since, revert) }
+}
+
 // Returns, for each revision, the latest earlier one with the same text.
 pub fn find_restored(history: [Revision]) -> List<Size?> {
   claim result.size == history.size
@@ -29,9 +36,7 @@ pub fn find_restored(history: [Revision]) -> List<Size?> {
 
 pub spec fn is_restored_by(history: [Revision], restored: Size?, at: Int) -> Bool {
   match restored {
-    some(latest) => latest < at
-      and same_text(history, latest, at)
-      and every since in latest + 1..at { not same_text(history, since, at) }
+    some(version) => restores(history, at, version)
     none => every earlier in 0..at { not same_text(history, earlier, at) }
   }
 }

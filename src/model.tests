@@ -2,19 +2,39 @@
 // service.
 import ./history { Revision }
 
+// Returns the changes that are in each revision's text, each named by the text that it first made.
+fn contents(history: [Revision]) -> List<Set<Text>> {
+  var found = List<Set<Text>>(), changes = Set<Text>()
+  for at, revision in history {
+    match history[..at].find_where(earlier => earlier.fingerprint == revision.fingerprint) {
+      some(earlier) => changes = found[earlier]
+      none => changes.add(revision.fingerprint)
+    }
+
+    found.push(changes)
+  }
+
+  found
+}
+
 // Replays the history, and returns who undid each revision.
 pub fn undoers(history: [Revision]) -> List<Int?> {
-  var undone_by = List<Int?>.filled(history.size, none), gone = Set<Int>()
+  on_page = contents(history)
+  var undone_by = List<Int?>.filled(history.size, none)
   for revert, revision in history {
     restored = history[..revert].find_last_where(
       earlier => earlier.fingerprint == revision.fingerprint
     ) else continue
-    var texts = List<Text>()
     for between in restored + 1..revert {
-      if gone.has(between) { continue }
-      gone.add(between)
-      if not texts.has(history[between].fingerprint) { undone_by[between] = revert }
-      texts.push(history[between].fingerprint)
+      (own, put_back) = (history[between].fingerprint, revision.fingerprint)
+      is_wiped_out = not on_page[between - 1].has(own)
+        and on_page[between..revert].all(changes => changes.has(own))
+        and not on_page[revert].has(own)
+      took_it_off = on_page[restored..between].all(changes => changes.has(put_back))
+        and not on_page[between].has(put_back)
+      if undone_by[between] is none and (is_wiped_out or took_it_off) {
+        undone_by[between] = revert
+      }
     }
   }
 

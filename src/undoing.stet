@@ -1,85 +1,78 @@
 // Works out which edits were undone, and by which reverts. Revisions are named here by their
 // positions in the page's history.
 import ./history { Revision }
-import ./lineage { find_restored, same_text }
-
-// The text of `revert` was on the page before `target`, and hasn't been since.
-pub spec fn goes_back_past(history: [Revision], revert: Int, target: Int) -> Bool {
-  target < revert
-    and (any earlier in 0..target { same_text(history, earlier, revert) })
-    and (every since in target..revert { not same_text(history, since, revert) })
+import ./lineage {
+  Node, builds_on, find_restored, is_built_on, is_tree_of, restores, same_text, tree_of,
 }
 
-// Several reverts may go back past an edit, but only the first of them removes it.
-pub spec fn removes(history: [Revision], revert: Int, target: Int) -> Bool {
-  goes_back_past(history, revert, target)
-    and every sooner in 0..revert { not goes_back_past(history, sooner, target) }
+// A revision's text stays on the page while later ones build on it. The first that doesn't removes
+// it.
+pub spec fn removes(history: [Revision], remover: Int, version: Int) -> Bool {
+  0 <= version < remover < history.size
+    and not builds_on(history, remover, version)
+    and every since in version..remover { builds_on(history, since, version) }
 }
 
-// If a revert removes several revisions with the same text, it undoes only the first. The others
-// changed nothing, or just cleaned up after someone else, so they had nothing of their own to lose.
+// `target` added something, which `revert` removed. An edit that changed nothing, or just withdrew
+// or cleaned up a change, has nothing of its own to lose.
+pub spec fn wipes_out(history: [Revision], revert: Int, target: Int) -> Bool {
+  removes(history, revert, target) and target > 0 and not builds_on(history, target - 1, target)
+}
+
+// `revert` has the text that `target` was the last to remove.
+pub spec fn puts_back(history: [Revision], revert: Int, target: Int) -> Bool {
+  target < revert and any version in 0..target {
+    restores(history, revert, version) and removes(history, target, version)
+  }
+}
+
+pub spec fn reverses(history: [Revision], revert: Int, target: Int) -> Bool {
+  wipes_out(history, revert, target) or puts_back(history, revert, target)
+}
+
+// Several reverts may reverse an edit, but only the first of them undoes it.
 pub spec fn undoes(history: [Revision], revert: Int, target: Int) -> Bool {
-  removes(history, revert, target) and every earlier in 0..target {
-    not (same_text(history, earlier, target) and removes(history, revert, earlier))
-  }
+  reverses(history, revert, target)
+    and every sooner in 0..revert { not reverses(history, sooner, target) }
 }
 
-// Returns, for each revision, the revert that removed it.
-fn find_removers(history: [Revision]) -> List<Size?> {
+// Returns, for each revision, the one that removed its text.
+fn find_removers(history: [Revision], tree: [Node]) -> List<Size?> {
+  proved require tree.size == history.size and is_tree_of(history, tree)
   claim result.size == history.size
-  claim every remover in result {
-    if remover is some(revert) { revert < history.size }
-  }
-
-  claim every target in 0..history.size {
-    every revert in 0..history.size {
-      (result[target] == some(revert)) == removes(history, revert, target)
-    }
+  claim every version in 0..history.size {
+    is_remover_so_far(history, result[version], version, history.size)
   }
 
   var removers = List<Size?>.filled(history.size, none)
-  var standing = List<Size>()  // Each revision leaves this at most once, so the work is linear.
-  for at, restored in find_restored(history) {
-    invariant every target in 0..history.size {
-      is_remover_so_far(history, removers[target], target, at)
+
+  // Each of these builds on the ones before it, so those that a revert removes are at the end.
+  var standing = List<Size>()
+  for at in 0..history.size {
+    invariant removers.size == history.size and is_stack_of_standing(standing, removers, at)
+    invariant every version in 0..history.size {
+      is_remover_so_far(history, removers[version], version, at)
     }
 
-    if restored is some(version) { remove_after(version, at, edit standing, edit removers) }
+    while standing.last() is some(last) and not is_built_on(history, tree, at, last) {
+      invariant removers.size == history.size and is_stack_of_standing(standing, removers, at)
+      invariant every version in 0..history.size {
+        is_remover_so_far(history, removers[version], version, at)
+          or (removers[version] == some(at) and removes(history, at, version))
+      }
+
+      removers[last] = at
+      _ = standing.pop()
+    }
+
+    prove every version in standing { builds_on(history, at, version) } by {
+      lineage.building_on_is_transitive(history, at, standing[standing.size - 1], version)
+    }
+
     standing.push(at)
   }
 
   removers
-}
-
-// Has `revert` remove the revisions after `version` that are still standing.
-fn remove_after(
-  version: Size,
-  revert: Size,
-  edit standing: List<Size>,
-  edit removers: List<Size?>,
-) {
-  proved require revert <= removers.size and is_stack_of_standing(standing, removers, revert)
-  claim removers.size == (old removers).size and is_stack_of_standing(standing, removers, revert)
-  claim every target in 0..removers.size {
-    removers[target]
-      == if version < target < revert and (old removers)[target] is none {
-        some(revert)
-      } else {
-        (old removers)[target]
-      }
-  }
-
-  while standing.last() is some(last) and last > version {
-    invariant every target in 0..removers.size {
-      removers[target] == (old removers)[target]
-        or (version < target < revert
-          and (old removers)[target] is none
-          and removers[target] == some(revert))
-    }
-
-    removers[last] = revert
-    _ = standing.pop()
-  }
 }
 
 spec fn is_stack_of_standing(standing: [Size], removers: [Size?], end: Int) -> Bool {
@@ -91,10 +84,10 @@ spec fn is_stack_of_standing(standing: [Size], removers: [Size?], end: Int) -> B
     and (every target in 0..end { removers[target] is not none or standing.has(target) })
 }
 
-spec fn is_remover_so_far(history: [Revision], remover: Size?, target: Int, end: Int) -> Bool {
+spec fn is_remover_so_far(history: [Revision], remover: Size?, version: Int, end: Int) -> Bool {
   match remover {
-    some(revert) => revert < end and removes(history, revert, target)
-    none => every revert in 0..end { not goes_back_past(history, revert, target) }
+    some(revert) => revert < end and removes(history, revert, version)
+    none => every since in version..end { builds_on(history, since, version) }
   }
 }
 
@@ -111,35 +104,50 @@ pub fn find_undoers(history: [Revision]) -> List<Size?> {
     }
   }
 
-  var undoers = List<Size?>(), removed_texts = Set<(Size, Str)>()
-  removers = find_removers(history)
-  for target, remover in removers {
-    invariant undoers.size == target
-    invariant every done in 0..target {
-      every revert in 0..history.size {
-        (undoers[done] == some(revert)) == undoes(history, revert, done)
+  restored = find_restored(history)
+  tree = tree_of(history, restored)
+  removers = find_removers(history, tree)
+
+  // An edit that added something is undone when that's wiped out.
+  var undoers = List<Size?>.filled(history.size, none)
+  for target in 1..history.size {
+    invariant undoers.size == history.size
+    invariant every done in 0..history.size {
+      if done < target {
+        is_undoer_so_far(history, undoers[done], done, 0)
+      } else {
+        undoers[done] is none
       }
     }
 
-    invariant every done in 0..target {
-      if removers[done] is some(revert) { removed_texts.has((revert, history[done].fingerprint)) }
-    }
-
-    invariant every removed in removed_texts {
-      any done in 0..target {
-        removers[done] == some(removed.0) and history[done].fingerprint == removed.1
-      }
-    }
-
-    if remover is some(revert) and not removed_texts.has((revert, history[target].fingerprint)) {
-      removed_texts.add((revert, history[target].fingerprint))
-      undoers.push(revert)
-    } else {
-      undoers.push(none)
+    if removers[target] is some(revert) and not is_built_on(history, tree, target - 1, target) {
+      undoers[target] = revert
     }
   }
 
+  // One that removed a text is undone when that's put back, unless it was wiped out sooner.
+  for revert in 0..history.size {
+    invariant undoers.size == history.size
+    invariant every target in 0..history.size {
+      is_undoer_so_far(history, undoers[target], target, revert)
+    }
+
+    version = restored[revert] else continue
+    target = removers[version] else continue
+    if target < revert { undoers[target] = min(undoers[target] else revert, revert) }
+  }
+
   undoers
+}
+
+// `undoer` is the first revert to reverse `target`, leaving out texts put back from `end` on.
+spec fn is_undoer_so_far(history: [Revision], undoer: Size?, target: Int, end: Int) -> Bool {
+  (if undoer is some(revert) { revert < history.size and reverses(history, revert, target) })
+    and every sooner in 0..(undoer else history.size) {
+      if reverses(history, sooner, target) {
+        sooner >= end and not wipes_out(history, sooner, target)
+      }
+    }
 }
 
 pub proof fn an_edit_is_undone_at_most_once(
@@ -161,4 +169,22 @@ pub proof fn an_edit_that_changed_nothing_is_never_undone(
   require same_text(history, target - 1, target)
 
   claim not undoes(history, revert, target)
+}
+
+// The text of `revert` was on the page before `target`, and hasn't been since.
+pub proof fn an_undoer_goes_back_past_the_edit(history: [Revision], revert: Int, target: Int) {
+  require undoes(history, revert, target)
+
+  claim target < revert and any version in 0..target { restores(history, revert, version) }
+
+  if wipes_out(history, revert, target) {
+    prove builds_on(history, revert - 1, target) and lineage.origin(history, revert) < revert
+    prove every since in target..revert { not same_text(history, since, revert) } by {
+      prove builds_on(history, since, target)
+    }
+
+    version =
+      range_list(0, revert).find_last_where(earlier => same_text(history, earlier, revert)) else 0
+    prove restores(history, revert, version)
+  }
 }

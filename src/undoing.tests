@@ -52,3 +52,12 @@ test "a revert undoes a text's author, and not those who only kept it there" {
   expect undone("cy:a ann:b vandal:x bo:b ann:a", first: 1) == "2<5 3<4"
   expect undone("cy:a ann:b bo:b di:a", first: 1) == "2<4"
 }
+
+test "a change that's remade in several saves is undone by its removal, and not by its next save" {
+  expect undone("cy:a" + " ann:b ann:b2 ann:b3 bo:a".repeat(2), first: 1)
+    == "2<5 3<5 4<5 5<6 6<9 7<9 8<9"
+}
+
+test "an edit that's wiped out stays with that revert when the text it took off comes back" {
+  expect undone("cy:a ann:b bo:a di:c ann:b bo:a di:c", first: 1) == "2<3 3<5 4<5 5<6"
+}

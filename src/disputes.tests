@@ -100,3 +100,10 @@ test "separate pairs get the rounds that they fought, however they're interleave
     .map(dispute => (dispute.first.editor, dispute.second.editor, Int(dispute.rounds())))
   expect found.sorted() == expected
 }
+
+test "editors whose own changes are on the page together have no dispute" {
+  // Ann's change is b and Bo's is c. They withdraw them in the order they made them, or the
+  // reverse.
+  expect score("cy:a" + " ann:ab bo:abc ann:ac bo:a bo:ac ann:abc bo:ab ann:a".repeat(4)) == 0
+  expect score("cy:a" + " ann:ab bo:abc bo:ab ann:a bo:ac ann:abc ann:ac bo:a".repeat(4)) == 0
+}

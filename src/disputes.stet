@@ -1,5 +1,6 @@
 // Finds the editors who keep undoing each other on a page, and scores the page by that.
 import ./history { Revision }
+import ./tangles { keeps_to_own_part }
 import ./undoing { find_undoers, undoes }
 
 // Each side of a dispute has made at least this many reverts of the other.
@@ -233,4 +234,20 @@ pub proof fn cleaning_up_new_text_is_no_dispute(history: [Revision], vandal: Str
 
   claim not are_in_dispute(history, vandal, cleaner)
     and not are_in_dispute(history, cleaner, vandal)
+}
+
+// Nor does this. It holds however the two take turns, and whatever others do to the rest of the
+// page.
+pub proof fn separate_changes_are_no_dispute(
+  history: [Revision],
+  one: Str,
+  other: Str,
+  split_for_one: [tangles.SplitText],
+  split_for_other: [tangles.SplitText],
+) {
+  require keeps_to_own_part(history, one, split_for_one)
+  require keeps_to_own_part(history, other, split_for_other)
+
+  claim every revert in 0..history.size { not is_conflict(history, revert, one, other) }
+  claim not are_in_dispute(history, one, other)
 }

@@ -107,3 +107,17 @@ test "editors whose own changes are on the page together have no dispute" {
   expect score("cy:a" + " ann:ab bo:abc ann:ac bo:a bo:ac ann:abc bo:ab ann:a".repeat(4)) == 0
   expect score("cy:a" + " ann:ab bo:abc bo:ab ann:a bo:ac ann:abc ann:ac bo:a".repeat(4)) == 0
 }
+
+test "editors who each change their own line of a page have no conflict" (seed: u64) {
+  var rng = random.new(seed)
+  (editors, wordings) = (2 + rng.below(3), 2 + rng.below(2))
+  var lines = List<Text>.filled(editors, "0")
+  var words = "cy:{lines.join("")}"
+  for _ in 0..rng.below(60) {
+    editor = rng.below(editors)
+    lines[editor] = "{rng.below(wordings)}"
+    words += " e{editor}:{lines.join("")}"
+  }
+
+  expect find_conflicts(history_of(words)).is_empty()
+}

@@ -3,6 +3,10 @@
 ## Open questions
 SPEC.md is a brief, so each of these was decided here. The owner may want another answer.
 
+- **Do "their own separate changes" include changes that are on the page together?** Yes, so rule 8
+  holds for those too. Such a history can have the same fingerprints as a real revert, which then
+  undoes nobody else, even if it wipes out new edits or puts a text back. README.md has the rule,
+  under "Tangled histories".
 - **How often is "repeatedly"?** Two editors are in dispute on a page once each has undone the
   other in at least two separate reverts.
 - **Should an old fight fade?** It doesn't. The feed sends no times, and going by when a revision

@@ -17,6 +17,24 @@ the editors who keep undoing each other, and ranks the pages by that.
 - A dispute's **rounds** are the smaller of their two counts of reverts, and a page's **score** is
   the sum of its disputes' rounds.
 
+### Tangled histories
+In `cy:a ann:b bo:c ann:d bo:a`, Bo may have wiped out Ann's two edits, or each may have made a change
+and withdrawn it. Fingerprints can't tell, so Bo is counted as undoing only himself. The rule is that
+**a revert counts between two editors only once one of them has been seen to cross someone's work,**
+in that revert or in an earlier one of their own on the page.
+
+To see that, join the edits from the restored version up to the revert into a circle. An editor has
+crossed someone's work if, going round it, they find a text other than the one that they left exactly
+once. Others then made a change that only this editor could have reversed. So it is with every
+ordinary revert, whose editor has made no other edit since the version that it restores.
+
+The limits:
+- Two editors who really do fight, but only ever in such tangles, are missed.
+- An editor whose change overlaps other people's fight may be drawn into it. `cy:a ann:b bo:c di:d bo:a`
+  reads as Bo undoing Ann and Di, even if Di had just removed Ann's change, and Bo only his own.
+- A revert undoes just one edit for the text that it puts back. If that text came off in several
+  steps, the later steps aren't counted.
+
 NOTES.md has the open questions about these rules.
 
 ## Running it

@@ -250,4 +250,7 @@ pub proof fn separate_changes_are_no_dispute(
 
   claim every revert in 0..history.size { not is_conflict(history, revert, one, other) }
   claim not are_in_dispute(history, one, other)
+
+  tangles.separate_work_never_crosses(history, one, split_for_one)
+  tangles.separate_work_never_crosses(history, other, split_for_other)
 }

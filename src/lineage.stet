@@ -17,8 +17,7 @@ pub spec fn restores(history: [Revision], revert: Int, version: Int) -> Bool {
 
 // Returns, for each revision, the latest earlier one with the same text.
 pub fn find_restored(history: [Revision]) -> List<Size?> {
-  claim result.size == history.size
-  claim every at in 0..history.size { is_restored_by(history, result[at], at) }
+  claim lists_restored(history, result)
 
   var restored = List<Size?>(), latest = Map<Str, Size>()
   for at, revision in history {
@@ -32,6 +31,11 @@ pub fn find_restored(history: [Revision]) -> List<Size?> {
   }
 
   restored
+}
+
+pub spec fn lists_restored(history: [Revision], restored: [Size?]) -> Bool {
+  restored.size == history.size
+    and every at in 0..history.size { is_restored_by(history, restored[at], at) }
 }
 
 pub spec fn is_restored_by(history: [Revision], restored: Size?, at: Int) -> Bool {
@@ -74,8 +78,7 @@ pub spec fn is_tree_of(history: [Revision], tree: [Node]) -> Bool {
 // Returns a node for each revision. Two shortcuts of equal span are joined into one, as in a skew
 // binary number, so a search takes logarithmic time even if a long page is blanked again and again.
 pub fn tree_of(history: [Revision], restored: [Size?]) -> List<Node> {
-  proved require restored.size == history.size
-  proved require every at in 0..history.size { is_restored_by(history, restored[at], at) }
+  proved require lists_restored(history, restored)
   claim result.size == history.size and is_tree_of(history, result)
 
   var tree = List<Node>()

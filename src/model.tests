@@ -17,15 +17,42 @@ fn contents(history: [Revision]) -> List<Set<Text>> {
   found
 }
 
+fn restored_by(history: [Revision], revert: Int) -> Int? {
+  history[..revert].find_last_where(earlier => earlier.fingerprint == history[revert].fingerprint)
+}
+
+// Going round from the restored version to the revert, and on to that version again, the editor
+// just once finds a text other than the one that they left.
+fn shows_crossing(history: [Revision], editor: Str, revert: Int) -> Bool {
+  restored = restored_by(history, revert) else return false
+  var found = List<Text>(), left = List<Text>(), gaps = 0
+  for at in restored + 1..=revert {
+    if history[at].editor == editor and history[at].fingerprint != history[at - 1].fingerprint {
+      found.push(history[at - 1].fingerprint)
+      left.push(history[at].fingerprint)
+    }
+  }
+
+  for i, text in left {
+    if text != found[(i + 1) % found.size] { gaps += 1 }
+  }
+
+  gaps == 1
+}
+
 // Replays the history, and returns who undid each revision.
 pub fn undoers(history: [Revision]) -> List<Int?> {
   on_page = contents(history)
-  var undone_by = List<Int?>.filled(history.size, none)
+  var undone_by = List<Int?>.filled(history.size, none), have_crossed = Set<Text>()
   for revert, revision in history {
-    restored = history[..revert].find_last_where(
-      earlier => earlier.fingerprint == revision.fingerprint
-    ) else continue
+    restored = restored_by(history, revert) else continue
+    if shows_crossing(history, revision.editor, revert) { have_crossed.add(revision.editor) }
     for between in restored + 1..revert {
+      pair = [revision.editor, history[between].editor]
+      is_clear =
+        pair.any(editor => have_crossed.has(editor) or shows_crossing(history, editor, revert))
+      if pair[0] != pair[1] and not is_clear { continue }
+
       (own, put_back) = (history[between].fingerprint, revision.fingerprint)
       is_wiped_out = not on_page[between - 1].has(own)
         and on_page[between..revert].all(changes => changes.has(own))

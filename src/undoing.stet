@@ -4,6 +4,7 @@ import ./history { Revision }
 import ./lineage {
   Node, builds_on, find_restored, is_built_on, is_tree_of, restores, same_text, tree_of,
 }
+import ./tangles { is_settled, is_tangled }
 
 // A revision's text stays on the page while later ones build on it. The first that doesn't removes
 // it.
@@ -27,7 +28,8 @@ pub spec fn puts_back(history: [Revision], revert: Int, target: Int) -> Bool {
 }
 
 pub spec fn reverses(history: [Revision], revert: Int, target: Int) -> Bool {
-  wipes_out(history, revert, target) or puts_back(history, revert, target)
+  (wipes_out(history, revert, target) or puts_back(history, revert, target))
+    and not is_tangled(history, revert, target)
 }
 
 // Several reverts may reverse an edit, but only the first of them undoes it.
@@ -107,6 +109,7 @@ pub fn find_undoers(history: [Revision]) -> List<Size?> {
   restored = find_restored(history)
   tree = tree_of(history, restored)
   removers = find_removers(history, tree)
+  works = tangles.work_by_editor(history, restored)
 
   // An edit that added something is undone when that's wiped out.
   var undoers = List<Size?>.filled(history.size, none)
@@ -120,7 +123,9 @@ pub fn find_undoers(history: [Revision]) -> List<Size?> {
       }
     }
 
-    if removers[target] is some(revert) and not is_built_on(history, tree, target - 1, target) {
+    revert = removers[target] else continue
+    if not is_built_on(history, tree, target - 1, target)
+        and is_settled(history, restored, works, revert, target) {
       undoers[target] = revert
     }
   }
@@ -134,7 +139,9 @@ pub fn find_undoers(history: [Revision]) -> List<Size?> {
 
     version = restored[revert] else continue
     target = removers[version] else continue
-    if target < revert { undoers[target] = min(undoers[target] else revert, revert) }
+    if target < revert and is_settled(history, restored, works, revert, target) {
+      undoers[target] = min(undoers[target] else revert, revert)
+    }
   }
 
   undoers

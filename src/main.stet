@@ -39,6 +39,7 @@ fn main() {
   http_config.validate(host)
   with saved_state.Store = database.open() {
     members.add_admin_from_env("ADMIN_NAME", "ADMIN_PASSWORD", database, accounts.admin_role)
+    state.correct_stored_scores()
     cores.each(config.core_count(port), _ => {
       http.serve(
         host,

@@ -298,6 +298,34 @@ test "a history is posted in one request, in any order, and is saved whole or no
   })
 }
 
+// The first release saved this, with a score of 2 for Tinkering and 0 for Two fights. After "cy:a",
+// one has "ann:b ann:a bo:c bo:a" 4 times, and the other "ann:b bo:a di:c ed:a" 20 times.
+const first_release_data = embed "first_release_data/"
+
+test "data from the first release is ranked by today's rules, even if a start is cut short"
+    with scenarios {
+  with_server(() => {
+    scenarios.kill()
+    for (name, contents) in first_release_data { scenarios.write_file("old/{name}", contents) }
+    simulate(() => start(["DATA=old"]))
+
+    expect sign_up("reader").get("/rankings").json_at("pages")
+      == `[{"page":"Two fights","score":38,"disputes":2,"revisions":81},`
+        + `{"page":"Tinkering","score":0,"disputes":0,"revisions":17}]`
+  })
+}
+
+test "the server starts on a full disk if its scores are up to date" with scenarios {
+  with_server(() => {
+    reader = sign_up("reader")
+    post_in_order("Tea", short_war)
+    power_loss()
+    scenarios.set_disk_fault(:full, optional: true)
+    start([])
+    expect reader.get("/rankings").int_at("pages.0.score") == 2
+  })
+}
+
 // Everyone shares the same pages, so the next two tests are about roles. They find each route by
 // themselves, including any that's added later.
 fn set_up_customer(name: Str) -> Customer {

@@ -1,5 +1,6 @@
 // The stored data, and the rules that every change to it follows.
 import server/http { Staff }
+import server/rules
 import server/saved_state { Tx }
 import server/store
 import ./disputes { Summary, summarize }
@@ -59,6 +60,29 @@ pub fn State.record(edit self, page: Title, posted: [(Sequence, Revision)]) -> S
   if @revisions.count_under(page) > max_page_revisions { fail Refusal.page_full }
   @summaries.put(page, summarize(@history(page)))
   added
+}
+
+// The stored scores may come from a release with other rules. Call this before serving, while
+// nothing else writes. It can be cut short and run again, and needs no disk space if the scores are
+// right.
+pub fn correct_stored_scores() {
+  corrections = database.state().corrected_summaries()
+  for batch in corrections.chunks(1_000) {
+    database.change(rules.no_caller(), (state, tx) => {
+      tx.allow_when_full()
+      for (page, summary) in batch { state.summaries.put(page, summary) }
+    })
+  }
+}
+
+fn State.corrected_summaries(self) -> List<(Text, Summary)> {
+  var corrections = List<(Text, Summary)>()
+  for row in @summaries.all() {
+    summary = summarize(@history(row.key()))
+    if summary != row.value() { corrections.push((row.key(), summary)) }
+  }
+
+  corrections
 }
 
 fn State.history(self, page: Str) -> List<Revision> { @revisions.all().under(page).values() }

@@ -234,3 +234,12 @@ pub proof fn separate_work_never_crosses(history: [Revision], editor: Str, texts
     a_separate_trail_fits(history, editor, texts, version, revert)
   }
 }
+
+pub proof fn undoing_the_last_edit_crosses(history: [Revision], revert: Int) {
+  require restores(history, revert, revert - 2),
+    history[revert].editor != history[revert - 1].editor
+
+  claim crosses(history, history[revert].editor, revert)
+
+  prove trail(history, history[revert].editor, revert - 2, revert - 1) is none
+}

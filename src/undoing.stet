@@ -1,5 +1,7 @@
 // Works out which edits were undone, and by which reverts. Revisions are named here by their
 // positions in the page's history.
+part proofs/undoing
+
 import ./history { Revision }
 import ./lineage {
   Node, builds_on, find_restored, is_built_on, is_tree_of, restores, same_text, tree_of,
@@ -193,5 +195,76 @@ pub proof fn an_undoer_goes_back_past_the_edit(history: [Revision], revert: Int,
     version =
       range_list(0, revert).find_last_where(earlier => same_text(history, earlier, revert)) else 0
     prove restores(history, revert, version)
+  }
+}
+
+// The claims below are put in terms of fingerprints, so they don't rest on what "builds on" means.
+pub proof fn the_edit_after_a_restored_version_is_undone(
+  history: [Revision],
+  revert: Int,
+  version: Int,
+) {
+  require restores(history, revert, version), version + 1 < revert
+  require every sooner in 0..=revert { not is_tangled(history, sooner, version + 1) }
+
+  claim any undoer in 0..=revert { undoes(history, undoer, version + 1) }
+
+  target = version + 1
+  if builds_on(history, target, version) {
+    lineage.a_base_is_older(history, target, version)
+    lineage.a_base_is_older(history, version, target)
+    prove not builds_on(history, version, target) and not builds_on(history, revert, target)
+    remover = range_list(0, revert)
+        .find_where(at => at >= target and not builds_on(history, at, target))
+      else revert
+    prove reverses(history, remover, target)
+    a_reversed_edit_is_undone(history, remover, target)
+  } else {
+    prove removes(history, target, version)
+    a_reversed_edit_is_undone(history, revert, target)
+  }
+}
+
+// `revert` is the first to bring back a text that's older than the new edit `target`.
+pub proof fn going_back_past_a_new_edit_undoes_it(history: [Revision], revert: Int, target: Int) {
+  require 0 <= target < revert < history.size, not is_tangled(history, revert, target)
+  require lineage.origin(history, revert) < target
+  require every since in target..revert { lineage.origin(history, since) >= target }
+
+  claim undoes(history, revert, target)
+
+  newer_texts_build_on(history, target, revert)
+  lineage.a_base_is_older(history, revert, target)
+  lineage.a_base_is_older(history, target - 1, target)
+}
+
+// In each round, one editor adds a change to the page's first text, and another removes it. Then a
+// removal undoes its own round's addition, an addition undoes the last removal of the same change,
+// and nothing else is undone, whatever rounds come in between.
+pub proof fn interleaved_rounds_stay_apart(history: [Revision], revert: Int, target: Int) {
+  require every at in 0..history.size { same_text(history, 0, at) == (at % 2 == 0) }
+  require every at in 1..history.size {
+    if at % 2 == 0 { history[at].editor != history[at - 1].editor }
+  }
+
+  require 0 < target < revert < history.size
+
+  claim undoes(history, revert, target)
+    == if target % 2 == 1 { revert == target + 1 } else { restores(history, revert, target - 1) }
+
+  prove every at in 0..history.size {
+    every base in 0..history.size {
+      builds_on(history, at, base) == (base % 2 == 0 or same_text(history, at, base))
+    }
+  } by {
+    a_round_builds_on_the_first_text(history, at, base)
+  }
+
+  removal = target + target % 2
+  tangles.undoing_the_last_edit_crosses(history, removal)
+  prove removes(history, removal, removal - 1)
+  prove every later in 0..history.size {
+    reverses(history, later, target)
+      == if target % 2 == 1 { later == target + 1 } else { restores(history, later, target - 1) }
   }
 }

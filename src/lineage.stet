@@ -82,6 +82,7 @@ pub fn tree_of(history: [Revision], restored: [Size?]) -> List<Node> {
   claim result.size == history.size and is_tree_of(history, result)
 
   var tree = List<Node>()
+  tree.reserve(history.size)
   for at in 0..history.size {
     invariant tree.size == at and is_tree_of(history, tree)
 

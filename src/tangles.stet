@@ -105,8 +105,8 @@ fn is_crossing(history: [Revision], restored: [Size?], changes: [Change], revert
   }
 
   version = restored[revert] else return false
-  from = changes.partition_point(change => change.at <= version)
-  to = changes.partition_point(change => change.at <= revert)
+  to = count_through(changes, revert)
+  from = count_through(changes[..to], version)
   prove every editor: Text {
     every end in revert + 1..=history.size {
       if lists_changes(history, editor, changes, end) {
@@ -120,6 +120,20 @@ fn is_crossing(history: [Revision], restored: [Size?], changes: [Change], revert
   if from == to { return false }
   (first, last) = (changes[from], changes[to - 1])
   last.gaps - first.gaps + count_gap(history, last.at, first.at - 1) == 1
+}
+
+// Counts the changes up to and including `end`. Most circles are short, so it searches from the
+// back.
+fn count_through(changes: [Change], end: Size) -> Size {
+  claim result <= changes.size
+  claim if are_in_order(changes) {
+    every i in 0..changes.size { (i < result) == (changes[i].at <= end) }
+  }
+
+  var window = 1
+  while window < changes.size and changes[changes.size - window].at > end { window *= 8 }
+  start = max(changes.size - window, 0)
+  start + changes[start..].partition_point(change => change.at <= end)
 }
 
 // Returns whether `revert` may be held against the editor of `target`.
@@ -195,12 +209,16 @@ pub spec fn lists_changes(history: [Revision], editor: Str, changes: [Change], e
         any change in changes { change.at == at }
       }
     })
-    and (every i in 0..changes.size {
-      every j in 0..i { changes[j].at < changes[i].at }
-    })
+    and are_in_order(changes)
     and every i in 1..changes.size {
       changes[i].gaps == changes[i - 1].gaps + gap(history, changes[i - 1].at, changes[i].at - 1)
     }
+}
+
+pub spec fn are_in_order(changes: [Change]) -> Bool {
+  every i in 0..changes.size {
+    every j in 0..i { changes[j].at < changes[i].at }
+  }
 }
 
 // A revision's real text, which the service never sees, split into one editor's part and the rest.

@@ -117,7 +117,6 @@ pub fn is_built_on(history: [Revision], tree: [Node], at: Size, base: Size) -> B
   wanted = tree[base].origin
   var reached = at
   while tree[reached].origin > wanted {
-    invariant 0 <= reached < tree.size
     invariant builds_on(history, reached, base) == builds_on(history, at, base)
 
     node = tree[reached]

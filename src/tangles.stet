@@ -165,18 +165,6 @@ fn is_known_to_cross(
   require revert < history.size
   claim result == has_crossed(history, editor, revert)
 
-  prove if not works.has(editor) {
-    every end in 0..history.size {
-      every version in 0..end { trail(history, editor, version, end) is none }
-    }
-  } by {
-    prove every end in 0..history.size {
-      every version in 0..end { trail(history, editor, version, end) is none }
-    } by {
-      changes_give_the_trail(history, editor, [], history.size, version, end, 0, 0)
-    }
-  }
-
   work = works.get(editor) else return false
   (work.first_crossing is some(first) and first <= revert)
     or is_crossing(history, restored, work.changes, revert)
@@ -248,8 +236,6 @@ pub proof fn separate_work_never_crosses(history: [Revision], editor: Str, texts
     every version in 0..revert {
       fits(trail(history, editor, version, revert), texts, version, revert)
     }
-  } by {
-    a_separate_trail_fits(history, editor, texts, version, revert)
   }
 }
 
@@ -258,6 +244,4 @@ pub proof fn undoing_the_last_edit_crosses(history: [Revision], revert: Int) {
     history[revert].editor != history[revert - 1].editor
 
   claim crosses(history, history[revert].editor, revert)
-
-  prove trail(history, history[revert].editor, revert - 2, revert - 1) is none
 }

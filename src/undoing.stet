@@ -59,7 +59,6 @@ fn find_removers(history: [Revision], tree: [Node]) -> List<Size?> {
     }
 
     while standing.last() is some(last) and not is_built_on(history, tree, at, last) {
-      invariant removers.size == history.size and is_stack_of_standing(standing, removers, at)
       invariant every version in 0..history.size {
         is_remover_so_far(history, removers[version], version, at)
           or (removers[version] == some(at) and removes(history, at, version))
@@ -116,7 +115,6 @@ pub fn find_undoers(history: [Revision]) -> List<Size?> {
   // An edit that added something is undone when that's wiped out.
   var undoers = List<Size?>.filled(history.size, none)
   for target in 1..history.size {
-    invariant undoers.size == history.size
     invariant every done in 0..history.size {
       if done < target {
         is_undoer_so_far(history, undoers[done], done, 0)
@@ -134,7 +132,6 @@ pub fn find_undoers(history: [Revision]) -> List<Size?> {
 
   // One that removed a text is undone when that's put back, unless it was wiped out sooner.
   for revert in 0..history.size {
-    invariant undoers.size == history.size
     invariant every target in 0..history.size {
       is_undoer_so_far(history, undoers[target], target, revert)
     }
@@ -212,15 +209,12 @@ pub proof fn the_edit_after_a_restored_version_is_undone(
   target = version + 1
   if builds_on(history, target, version) {
     lineage.a_base_is_older(history, target, version)
-    lineage.a_base_is_older(history, version, target)
     prove not builds_on(history, version, target) and not builds_on(history, revert, target)
     remover = range_list(0, revert)
         .find_where(at => at >= target and not builds_on(history, at, target))
       else revert
-    prove reverses(history, remover, target)
     a_reversed_edit_is_undone(history, remover, target)
   } else {
-    prove removes(history, target, version)
     a_reversed_edit_is_undone(history, revert, target)
   }
 }
@@ -235,7 +229,6 @@ pub proof fn going_back_past_a_new_edit_undoes_it(history: [Revision], revert: I
 
   newer_texts_build_on(history, target, revert)
   lineage.a_base_is_older(history, revert, target)
-  lineage.a_base_is_older(history, target - 1, target)
 }
 
 // In each round, one editor adds a change to the page's first text, and another removes it. Then a
@@ -262,7 +255,6 @@ pub proof fn interleaved_rounds_stay_apart(history: [Revision], revert: Int, tar
 
   removal = target + target % 2
   tangles.undoing_the_last_edit_crosses(history, removal)
-  prove removes(history, removal, removal - 1)
   prove every later in 0..history.size {
     reverses(history, later, target)
       == if target % 2 == 1 { later == target + 1 } else { restores(history, later, target - 1) }

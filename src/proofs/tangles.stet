@@ -48,20 +48,3 @@ spec fn fits(summed: Trail?, texts: [SplitText], version: Int, end: Int) -> Bool
     none => texts[version].own == texts[end].own
   }
 }
-
-proof fn a_separate_trail_fits(
-  history: [Revision],
-  editor: Str,
-  texts: [SplitText],
-  version: Int,
-  end: Int,
-) {
-  require keeps_to_own_part(history, editor, texts), 0 <= version <= end < history.size
-  decreases end - version
-
-  claim fits(trail(history, editor, version, end), texts, version, end)
-
-  if version < end {
-    a_separate_trail_fits(history, editor, texts, version, end - 1)
-  }
-}

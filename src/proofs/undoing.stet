@@ -5,9 +5,6 @@ proof fn a_reversed_edit_is_undone(history: [Revision], revert: Int, target: Int
   require reverses(history, revert, target)
 
   claim any undoer in 0..=revert { undoes(history, undoer, target) }
-
-  first = range_list(0, revert).find_where(sooner => reverses(history, sooner, target)) else revert
-  prove undoes(history, first, target)
 }
 
 proof fn newer_texts_build_on(history: [Revision], base: Int, end: Int) {
@@ -25,11 +22,4 @@ proof fn a_round_builds_on_the_first_text(history: [Revision], at: Int, base: In
   require 0 <= at < history.size, 0 <= base < history.size
 
   claim builds_on(history, at, base) == (base % 2 == 0 or same_text(history, at, base))
-
-  first = lineage.origin(history, at)
-  prove (first == 0) == (at % 2 == 0)
-  prove (lineage.origin(history, base) == 0) == (base % 2 == 0)
-  if first > 0 {
-    prove first % 2 == 1 and lineage.origin(history, first - 1) == 0
-  }
 }

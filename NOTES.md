@@ -4,9 +4,9 @@
 SPEC.md is a brief, so each of these was decided here. The owner may want another answer.
 
 - **Do "their own separate changes" include changes that are on the page together?** Yes, so rule 8
-  holds for those too. Such a history can have the same fingerprints as a real revert, which then
-  undoes nobody else, even if it wipes out new edits or puts a text back. README.md has the rule,
-  under "Tangled histories".
+  holds for those too. A real revert can have the same fingerprints, and then isn't counted against
+  the other editor, even if it wipes out new edits or puts a text back. Rule 4 goes by the reverts
+  that are counted. README.md has the rule and its limits, under "Tangled histories".
 - **How often is "repeatedly"?** Two editors are in dispute on a page once each has undone the
   other in at least two separate reverts.
 - **Should an old fight fade?** It doesn't. The feed sends no times, and going by when a revision
@@ -27,8 +27,8 @@ SPEC.md is a brief, so each of these was decided here. The owner may want anothe
 5. Revisions that arrive late or twice give the same results as revisions that arrive once, in order.
 6. Only moderators see who is on each side, and only the feed can add revisions.
 7. A revision that was acknowledged is never lost or rewritten.
-8. Editors who only make, withdraw and remake their own separate changes are never in a dispute,
-   however they take turns.
+8. Editors who only make, withdraw and remake their own separate changes are never in a dispute
+   with each other, however they take turns.
 9. Separate pairs who each add and remove their own change to one version get the same disputes and
    rounds, however their rounds are interleaved.
 
@@ -40,5 +40,6 @@ SPEC.md is a brief, so each of these was decided here. The owner may want anothe
 - A revert of several people's edits counts once against each of them, apart from its own editor.
 - Every page that has a revision is ranked, even with a score of 0. Ties go by title.
 - A page whose score changes while someone is paging through the rankings may be shown twice, or missed.
+- If stored scores need correcting and that can't be saved, the server doesn't start.
 - Anyone may sign up. A feed's token can't read anything, and no member can post a revision.
 - An admin is also a moderator, and can't be dismissed.

@@ -18,20 +18,22 @@ the editors who keep undoing each other, and ranks the pages by that.
   the sum of its disputes' rounds.
 
 ### Tangled histories
-In `cy:a ann:b bo:c ann:d bo:a`, Bo may have wiped out Ann's two edits, or each may have made a change
-and withdrawn it. Fingerprints can't tell, so Bo is counted as undoing only himself. The rule is that
-**a revert counts between two editors only once one of them has been seen to cross someone's work,**
-in that revert or in an earlier one of their own on the page.
+In `cy:a ann:b bo:c ann:d bo:a`, Bo may have wiped out Ann's two edits, or each may have made a
+change and withdrawn it. Fingerprints can't tell, so only Bo's own edit is counted as undone. The
+rule is that **a revert counts between two editors only once one of them has been seen to cross
+someone's work,** in that revert or in an earlier one of their own on the page.
 
 To see that, join the edits from the restored version up to the revert into a circle. An editor has
-crossed someone's work if, going round it, they find a text other than the one that they left exactly
-once. Others then made a change that only this editor could have reversed. So it is with every
+crossed someone's work if, exactly once on the way round, they find a text other than the one that
+they left. Others then made a change that only this editor could have reversed. That's so of every
 ordinary revert, whose editor has made no other edit since the version that it restores.
 
 The limits:
 - Two editors who really do fight, but only ever in such tangles, are missed.
-- An editor whose change overlaps other people's fight may be drawn into it. `cy:a ann:b bo:c di:d bo:a`
-  reads as Bo undoing Ann and Di, even if Di had just removed Ann's change, and Bo only his own.
+- An editor whose change overlaps other people's fight may be drawn into it.
+  `cy:a ann:b bo:c di:d bo:a` reads as Bo undoing Ann and Di, even if Di had removed Ann's change,
+  and Bo only withdrew c.
+- A new text is taken to build on the one before it, even if it really replaced that one's change.
 - A revert undoes just one edit for the text that it puts back. If that text came off in several
   steps, the later steps aren't counted.
 
@@ -86,12 +88,23 @@ reply's `next` as `from` to get the rest.
 A title may have 512 bytes, and an alias or a fingerprint 256. A page holds 200,000 revisions, and
 after that a new one gets 409 `page_full`. Revisions are kept in memory as well as on disk. Each
 post scores its page afresh, which takes about 25 ms for a full page, or 150 ms with the longest
-aliases and fingerprints, so load old revisions through `/histories`.
+aliases and fingerprints, so load old revisions through `/histories`. A full page that's tangled
+throughout takes about 150 ms, or 450 ms with the longest fields.
+
+Each start scores every page before it serves, and corrects any score that an earlier release saved
+by other rules.
 
 ## What's proved, and what's tested
 Proved, for any history of a page:
-- The edits found to be undone are exactly those that the rule above names. None is undone twice,
-  and one that changed nothing is never undone.
+- The edits found to be undone are exactly those that the rules above name. None is undone twice,
+  or by a revision that doesn't go back past it, and one that changed nothing is never undone.
+- Tangles apart, the edit after a restored version is undone by then, and a new edit is undone by
+  the first revert that goes back past it.
+- Two editors who each change only their own part of a page, which nobody else changes, are never
+  counted as undoing each other, however their edits overlap.
+- If editors add changes to a page's first text, and others remove each at once, a removal undoes
+  just its own round's addition, and an addition just the last removal of that change. So the order
+  of separate pairs' rounds doesn't change who undid whom.
 - The disputes found are exactly the pairs who have each undone the other twice or more. Each pair
   is listed once, and each side has all of its reverts of the other and no others.
 - An editor who undoes only their own edits is in no dispute. Nor is one who never goes back to an
@@ -106,6 +119,8 @@ Proved of the stored data, taking the store's own code on trust:
 Only tested:
 - That late, repeated and simultaneous posts give the same results. Shuffled histories are compared
   with a plain model.
+- That interleaved pairs get the rounds that they fought, including where a change takes several saves.
+- That a start corrects the stored scores, on data that the first release saved.
 - That an acknowledged revision survives crashes and disk faults, and which posts are refused.
 - The order of the rankings, and turning the findings into the replies.
 - Who may use each route.

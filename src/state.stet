@@ -1,4 +1,6 @@
 // The stored data, and the rules that every change to it follows.
+part pages, proofs/state
+
 import server/http { Staff }
 import server/rules
 import server/saved_state { Tx }
@@ -83,16 +85,6 @@ fn State.corrected_summaries(self) -> List<(Text, Summary)> {
   }
 
   corrections
-}
-
-fn State.history(self, page: Str) -> List<Revision> { @revisions.all().under(page).values() }
-
-// This is the only way that an alias leaves this module, so it takes a moderator, whom only the
-// server's own check of a caller can supply. Returns none if the page has no revisions.
-pub fn State.numbered_history(self, page: Str, _moderator: Staff<Text>) -> NumberedHistory? {
-  sequences = @revisions.all().under(page).map(row => row.key().1)
-  if sequences.is_empty() { return none }
-  NumberedHistory { sequences, revisions: @history(page) }
 }
 
 // Lists the pages from the highest score down, and by title where they tie.

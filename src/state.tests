@@ -43,3 +43,20 @@ test "revisions in any order, and with repeats, rank as the model does" (seed: u
   for (page, sequence, revision) in deliveries { _ = state.record(page, [(sequence, revision)]) }
   expect state.rankings("", 10).items == expected.sorted_by(((_, summary)) => -summary.score)
 }
+
+test "a page's history is in numeric order, and has nothing from a page with a similar title" {
+  titles = ["Te", "Tea", "Tea\u{0}", "Tea\u{0}1", "Tea ", "Tea/1", "tea"]
+  var state = State {}
+  for sequence in [10, Int.max_value(), 256, 0, 1 << 32, 9, 255] {
+    for page in titles {
+      _ = state.record(page, [(sequence, Revision { editor: page, fingerprint: "{sequence}" })])
+    }
+  }
+
+  in_order = [0, 9, 10, 255, 256, 1 << 32, Int.max_value()]
+  for page in titles {
+    expect state.sequences(page) == in_order
+    expect state.history(page)
+      == in_order.map(sequence => Revision { editor: page, fingerprint: "{sequence}" })
+  }
+}

@@ -1,0 +1,30 @@
+// Lemmas for the claims about the stored data.
+part of state
+
+// A walk of the page has given `sequences` in order, and has the rest of its revisions `left`.
+spec fn State.has_walked(
+  self,
+  page: Str,
+  sequences: [Int],
+  left: SpecMap<(Text, Int), Revision>,
+) -> Bool {
+  (every i in 0..sequences.size {
+    every j in 0..i { sequences[j] < sequences[i] }
+  })
+    and (every done in sequences { @revision(page, done) is not none })
+    and every sequence: Int {
+      if left.has((page, sequence)) {
+        every done in sequences { done < sequence }
+      } else {
+        @revision(page, sequence) is none or sequences.has(sequence)
+      }
+    }
+}
+
+proof fn only_one_list_of_sequences(state: State, page: Str, sequences: [Int]) {
+  require state.lists_sequences(page, sequences)
+
+  claim sequences == state.stored_sequences(page)
+
+  same_members_sorted(sequences, state.stored_sequences(page), (a, b) => a < b)
+}

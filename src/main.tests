@@ -298,6 +298,15 @@ test "a history is posted in one request, in any order, and is saved whole or no
   })
 }
 
+test "a history with a malformed revision, or with too many, is refused whole" with scenarios {
+  with_server(() => {
+    expect post_history("Tea", [1, -1], "ann:a bo:b").status() == 400
+    too_many = post_history("Tea", List.filled_by(5_001, at => at), "ann:a ".repeat(5_001))
+    expect too_many.status() == 400 and too_many.contains("at most 5,000")
+    expect sign_up("reader").get("/rankings").json_at("pages") == "[]"
+  })
+}
+
 // The first release saved this, with a score of 2 for Tinkering and 0 for Two fights. After "cy:a",
 // one has "ann:b ann:a bo:c bo:a" 4 times, and the other "ann:b bo:a di:c ed:a" 20 times.
 const first_release_data = embed "first_release_data/"

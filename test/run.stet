@@ -71,6 +71,10 @@ fn post_longest_war(feed: web.Client) {
   if feed.send("/revisions", one_more).status() != some(409) {
     panic("a full page took another revision")
   }
+
+  if feed.post_json<Receipt>("/revisions", war_revision(0)).added != 0 {
+    panic("a full page added a repeat")
+  }
 }
 
 fn check_longest_war(admin: web.Client) {

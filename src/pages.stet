@@ -1,9 +1,9 @@
 // Reads a page's history from the store: all of its revisions, in sequence, and no other page's.
 part of state
 
-// A number in a claim may be too large for a key.
+// A text or a number in a claim may be too large for a key.
 pub spec fn State.revision(self, page: Str, sequence: Int) -> Revision? {
-  if Int.min_value() <= sequence <= Int.max_value() {
+  if page.size <= Size.max_items() and Int.min_value() <= sequence <= Int.max_value() {
     @revisions.row((page, sequence))
   } else {
     none
@@ -87,11 +87,13 @@ pub fn State.numbered_history(self, page: Str, _moderator: Staff<Text>) -> Numbe
   NumberedHistory { sequences, revisions: @history(page) }
 }
 
+pub spec fn State.has_same_revisions(self, other: State, page: Str) -> Bool {
+  every sequence: Int { @revision(page, sequence) == other.revision(page, sequence) }
+}
+
 // Nothing else has any bearing on it, such as other pages, or the order in which they arrived.
 pub proof fn same_revisions_give_the_same_history(one: State, other: State, page: Str) {
-  require every sequence: Int {
-    one.revision(page, sequence) == other.revision(page, sequence)
-  }
+  require one.has_same_revisions(other, page)
 
   claim one.stored_sequences(page) == other.stored_sequences(page)
   claim one.stored_history(page) == other.stored_history(page)

@@ -1,5 +1,5 @@
 // The stored data, and the rules that every change to it follows.
-part pages, proofs/state
+part pages, scores, proofs/state
 
 import server/http { Staff }
 import server/rules
@@ -84,12 +84,10 @@ pub fn State.record(edit self, page: Title, posted: [(Sequence, Revision)]) -> S
   claim @only_adds(old self, page, posted)
 
   claim if succeeds {
-    if result == 0 {
-      identical(self, old self)
-    } else {
-      @summaries.row(page) == some(summarize(@history(page)))
-    }
+    if result == 0 { identical(self, old self) } else { @is_scored(page) }
   }
+
+  claim if succeeds { @scores_what_changed(old self) }
 
   // A post is refused for these two reasons alone. The limit is the one that README.md gives.
   claim if any entry in posted { (old self).is_contradicted(page, posted, entry.0) } {
@@ -123,31 +121,8 @@ pub fn State.record(edit self, page: Title, posted: [(Sequence, Revision)]) -> S
 
   if added == 0 { return 0 }
   if @revisions.count_under(page) > max_page_revisions { fail Refusal.page_full }
-  @summaries.put(page, summarize(@history(page)))
+  @rescore(page)
   added
-}
-
-// The stored scores may come from a release with other rules. Call this before serving, while
-// nothing else writes. It can be cut short and run again, and needs no disk space if the scores are
-// right.
-pub fn correct_stored_scores() {
-  corrections = database.state().corrected_summaries()
-  for batch in corrections.chunks(1_000) {
-    database.change(rules.no_caller(), (state, tx) => {
-      tx.allow_when_full()
-      for (page, summary) in batch { state.summaries.put(page, summary) }
-    })
-  }
-}
-
-fn State.corrected_summaries(self) -> List<(Text, Summary)> {
-  var corrections = List<(Text, Summary)>()
-  for row in @summaries.all() {
-    summary = summarize(@history(row.key()))
-    if summary != row.value() { corrections.push((row.key(), summary)) }
-  }
-
-  corrections
 }
 
 // Lists the pages from the highest score down, and by title where they tie.
@@ -160,10 +135,26 @@ pub State is saved_state.Stored {
 
   fn rules(before: State, after: State, edit tx: Tx) {
     // A new table won't compile until it's listed here.
-    State { revisions, summaries: _ } = after
+    State { revisions, summaries } = after
 
     is_only_added_to = revisions.all_old_rows(before.revisions, _ => false)
     kept_revisions = tx.keeps_rule("a revision is never changed or removed", is_only_added_to)
     proved require kept_revisions
+
+    // Checking a score would double the time that a post takes, so this rule is only proved.
+    if not tx.skips_proof {
+      proved require after.scores_what_changed(before)
+    }
+
+    // This much of it is cheap enough to check as well.
+    is_rescored = revisions.all_changes(
+      before.revisions,
+      ((page, _), _, _) => summaries.get(page) != before.summaries.get(page),
+    )
+    is_counted = summaries.all_changes(
+      before.summaries,
+      (page, _, summary) => (summary?.revisions else 0) == revisions.count_under(page),
+    )
+    tx.guard_rule("a page's summary counts all of its revisions", is_rescored and is_counted)
   }
 }

@@ -4,24 +4,49 @@ import ./samples { random_history }
 
 const by_ann = Revision { editor: "ann", fingerprint: "a" }
 
-// Returns whether the rules allow this change to a State that has one revision. The routes never
-// break a rule, so nothing else would notice if one were weakened.
-fn is_allowed(change: fn(edit State)) -> Bool {
+// Returns the rule, if any, that refuses this change to a State that has one revision. The routes
+// never break a rule, so nothing else would notice if one were weakened.
+fn broken_rule(change: fn(edit State)) -> Text? {
   var before = State {}
   _ = before.record("Tea", [(1, by_ann)])
   var after = copy before, tx = saved_state.fake_tx("wiki", Moment.epoch())
   change(edit after)
   saved_state.run_rules(before, after, edit tx)
-  tx.broken_rule is none
+  tx.broken_rule.map(rule => "{rule.text()}")
 }
 
 test "a revision is never changed or removed" {
-  expect is_allowed(state => state.revisions.put(("Tea", 2), by_ann))
-  expect not is_allowed(state => state.revisions.remove(("Tea", 1)))
-  expect not is_allowed(state => state.revisions.put(("Tea", 1), Revision {
-    ..by_ann,
-    editor: "bo",
-  }))
+  rule: Text? = "a revision is never changed or removed"
+  expect broken_rule(state => { _ = state.record("Tea", [(2, by_ann)]) }) is none
+  expect broken_rule(state => state.revisions.remove(("Tea", 1))) == rule
+  expect broken_rule(state => state.revisions.put(("Tea", 1), Revision { ..by_ann, editor: "bo" }))
+    == rule
+}
+
+test "a page's summary counts all of its revisions" {
+  rule: Text? = "a page's summary counts all of its revisions"
+  of_two = Summary { score: 0, disputes: 0, revisions: 2 }
+  expect broken_rule(state => state.revisions.put(("Tea", 2), by_ann)) == rule
+  expect broken_rule(state => state.revisions.put(("Coffee", 1), by_ann)) == rule
+  expect broken_rule(state => state.summaries.put("Tea", of_two)) == rule
+  expect broken_rule(state => state.summaries.put("Coffee", of_two)) == rule
+  expect broken_rule(state => state.summaries.remove("Tea")) == rule
+}
+
+test "a summary is corrected whichever part of it is wrong" {
+  right = Summary { score: 0, disputes: 0, revisions: 1 }
+  var state = State {}
+  _ = state.record("Tea", [(1, by_ann)])
+  wrong = each(
+    Summary { ..right, score: 2 },
+    Summary { ..right, disputes: 1 },
+    Summary { ..right, revisions: 2 },
+  )
+  state.summaries.put("Tea", wrong)
+  state.summaries.put("Coffee", wrong)
+
+  state.correct_scores(state.misscored_pages())
+  expect state.rankings("", 10).items == [("Tea", right)]
 }
 
 test "revisions in any order, and with repeats, rank as the model does" (seed: u64) {

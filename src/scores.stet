@@ -1,0 +1,116 @@
+// Keeps each page's stored score in step with its history.
+part of state
+
+pub spec fn State.summary(self, page: Str) -> Summary? {
+  if page.size <= Size.max_items() { @summaries.row(page) } else { none }
+}
+
+// The page is ranked just if it has a revision, and then by what its whole history gives.
+pub spec fn State.is_scored(self, page: Str) -> Bool {
+  is_summary_of(@summary(page), @stored_history(page))
+}
+
+// `summarize` can't take a claim's list, which has no size limit, so it's given an equal one.
+pub spec fn is_summary_of(summary: Summary?, stored: [Revision]) -> Bool {
+  found = summary else return stored.is_empty()
+  not stored.is_empty() and any history: List<Revision> {
+    history == stored and summarize(history) returns _ and summarize(history) == found
+  }
+}
+
+// Each page is scored, unless both its revisions and its summary are as they were `before`.
+pub spec fn State.scores_what_changed(self, before: State) -> Bool {
+  every page: Text {
+    @is_scored(page)
+      or (@summary(page) == before.summary(page) and @has_same_revisions(before, page))
+  }
+}
+
+fn State.fresh_summary(self, page: Str) -> Summary? {
+  claim every summary: Summary? {
+    is_summary_of(summary, @stored_history(page)) == (summary == result)
+  }
+
+  history = @history(page)
+  if history.is_empty() { none } else { summarize(history) }
+}
+
+// This is the only writer of summaries.
+fn State.rescore(edit self, page: Str) {
+  claim @is_scored(page)
+  claim identical(@revisions, old @revisions)
+  claim every other: Text {
+    other == page or @summary(other) == (old self).summary(other)
+  }
+
+  match @fresh_summary(page) {
+    some(summary) => @summaries.put(page, summary)
+    none => @summaries.remove(page)
+  }
+
+  proof same_revisions_give_the_same_history(self, old self, page)
+}
+
+// The stored scores may come from a release with other rules, so call this before serving. It can
+// be cut short and run again, and needs no disk space if the scores are right.
+pub fn correct_stored_scores() {
+  pages = database.state().misscored_pages()
+  for batch in pages.chunks(1_000) {
+    database.change(rules.no_caller(), (state, tx) => {
+      tx.allow_when_full()
+      state.correct_scores(batch)
+    })
+  }
+}
+
+fn State.misscored_pages(self) -> List<Text> {
+  claim every page: Text {
+    result.has(page) == (@summary(page) is not none and not @is_scored(page))
+  }
+
+  var pages = List<Text>()
+  for row in @summaries.all() {
+    invariant every page: Text {
+      pages.has(page)
+        == (@summary(page) is not none and not _rest.rows_left().has(page) and not @is_scored(page))
+    }
+
+    if @fresh_summary(row.key()) != some(row.value()) { pages.push(row.key()) }
+  }
+
+  pages
+}
+
+// It scores each page again inside the change, so that no revision can arrive in between.
+fn State.correct_scores(edit self, pages: [Text]) {
+  claim every page in pages { @is_scored(page) }
+  claim identical(@revisions, old @revisions)
+  claim @scores_what_changed(old self)
+
+  for at, page in pages {
+    invariant identical(@revisions, old @revisions)
+    invariant every done in 0..at { @is_scored(pages[done]) }
+    invariant @scores_what_changed(old self)
+
+    spec before = self
+    @rescore(page)
+    prove every other: Text {
+      if before.is_scored(other) { @is_scored(other) }
+    } by {
+      same_revisions_give_the_same_history(self, before, other)
+    }
+  }
+}
+
+pub proof fn a_new_store_is_scored(page: Str) { claim State {}.is_scored(page) }
+
+// `State.rules` has every change meet the first of these conditions.
+pub proof fn a_scored_page_stays_scored(before: State, after: State, page: Str) {
+  require after.scores_what_changed(before), before.is_scored(page)
+
+  claim after.is_scored(page)
+
+  if after.has_same_revisions(before, page) {
+    same_revisions_give_the_same_history(before, after, page)
+  }
+}

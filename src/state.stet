@@ -1,5 +1,5 @@
 // The stored data, and the rules that every change to it follows.
-part pages, scores, proofs/state
+part pages, scores, delivery, proofs/state
 
 import server/http { Staff }
 import server/rules

@@ -199,6 +199,9 @@ pub fn summarize(history: [Revision]) -> Summary {
     any other: Text { are_in_dispute(history, one, other) }
   }
 
+  claim result.disputes == find_disputes(history).size and result.revisions == history.size
+  claim result.score >= 2 * result.disputes and (result.disputes > 0) == (result.score > 0)
+
   disputes = find_disputes(history)
   Summary {
     score: disputes.sum(dispute => dispute.rounds()),

@@ -2,8 +2,8 @@
 import json { Json }
 import ./disputes { Side, find_disputes }
 import ./history { NumberedHistory }
-import ./lineage { find_restored }
-import ./undoing { find_undoers }
+import ./lineage { find_restored, restores, same_text }
+import ./undoing { find_undoers, undoes }
 
 // `undid` has just the opponent's edits, though the revert may have undone other people's too.
 pub data RevertReport is Json { sequence: Int, restored: Int, undid: List<Int> }
@@ -56,14 +56,39 @@ pub data RevisionReport {
 
 pub RevisionReport is Json { writes_null = true }
 
+pub spec fn describes_revision(history: NumberedHistory, report: RevisionReport, at: Int) -> Bool {
+  NumberedHistory { sequences, revisions } = history
+  0 <= at < revisions.size
+    and report.sequence == sequences[at]
+    and report.editor == revisions[at].editor
+    and report.fingerprint == revisions[at].fingerprint
+    and (match report.restored {
+      some(sequence) => any version in 0..at {
+        sequences[version] == sequence and restores(revisions, at, version)
+      }
+      none => every earlier in 0..at { not same_text(revisions, earlier, at) }
+    })
+    and match report.undone_by {
+      some(sequence) => any revert in 0..revisions.size {
+        sequences[revert] == sequence and undoes(revisions, revert, at)
+      }
+      none => every revert in 0..revisions.size { not undoes(revisions, revert, at) }
+    }
+}
+
 // Reports on the revisions at the positions `start..end`.
 pub fn report_revisions(history: NumberedHistory, start: Size, end: Size) -> List<RevisionReport> {
   require start <= end <= history.revisions.size
+  claim result.size == end - start
+  claim every i, report in result { describes_revision(history, report, start + i) }
 
   NumberedHistory { sequences, revisions } = history
   (restored, undoers) = (find_restored(revisions), find_undoers(revisions))
   var reports = List<RevisionReport>()
   for at in start..end {
+    invariant reports.size == at - start
+    invariant every i, report in reports { describes_revision(history, report, start + i) }
+
     reports.push(RevisionReport {
       sequence: sequences[at],
       editor: revisions[at].editor,

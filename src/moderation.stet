@@ -3,8 +3,8 @@ import error
 import json { Json }
 import server/http { Request, Staff }
 import server/verbs { Verbs }
-import ./evidence { DisputeReport, RevisionReport }
-import ./history { Sequence, Title }
+import ./evidence { DisputeReport, RevisionReport, describes_revision }
+import ./history { NumberedHistory, Sequence, Title }
 import ./rankings { PageSize }
 import ./state { database }
 
@@ -33,12 +33,27 @@ Revisions is Json { writes_null = true }
 fn list_revisions(moderator: Staff<Text>, request: Request, wanted: WantedRevisions) -> Revisions {
   database.read(request, state => {
     history = error.found(state.numbered_history(wanted.page, moderator))
-    start = history.sequences.partition_point(sequence => sequence < wanted.from)
-    end = min(start + wanted.limit, history.sequences.size)
-    Revisions {
-      page: wanted.page,
-      revisions: evidence.report_revisions(history, start, end),
-      next: history.sequences.get(end),
-    }
+    revisions_reply(history, wanted)
   })
+}
+
+fn revisions_reply(history: NumberedHistory, wanted: WantedRevisions) -> Revisions {
+  proved require history.sequences.is_sorted()
+  claim result.page == wanted.page
+
+  // It skips just the revisions before `from`, and `next` is the first that it had no room for.
+  claim any skipped in 0..=history.sequences.size {
+    (every at, sequence in history.sequences { (at < skipped) == (sequence < wanted.from) })
+      and result.revisions.size == min(wanted.limit, history.sequences.size - skipped)
+      and (every i, report in result.revisions { describes_revision(history, report, skipped + i) })
+      and result.next == history.sequences.get(skipped + result.revisions.size)
+  }
+
+  start = history.sequences.partition_point(sequence => sequence < wanted.from)
+  end = min(start + wanted.limit, history.sequences.size)
+  Revisions {
+    page: wanted.page,
+    revisions: evidence.report_revisions(history, start, end),
+    next: history.sequences.get(end),
+  }
 }

@@ -4,18 +4,28 @@ import tasks
 import server/access_test { Customer }
 import server/request_search
 import server/scenarios { Reply, TestClient, anonymous, as_user, power_loss, start }
+import server/two_worlds
 import ./evidence { DisputeReport }
 import ./samples { history_of }
 
 const feed_token = "the-feed-token-for-tests"
+const other_feed_token = "another-feed-token-for-tests"
 
 fn with_server(scene: fn()) {
-  settings = ["FEED_TOKENS=wiki:{feed_token}", "ADMIN_NAME=boss", "ADMIN_PASSWORD=boss password"]
+  settings = [
+    "FEED_TOKENS=wiki:{feed_token},mirror:{other_feed_token}",
+    "ADMIN_NAME=boss",
+    "ADMIN_PASSWORD=boss password",
+  ]
   scenarios.run(main, settings: settings, scene)
 }
 
 fn the_feed() -> TestClient {
   as_user("feed").with_header("authorization", "Bearer {feed_token}")
+}
+
+fn another_feed() -> TestClient {
+  as_user("mirror").with_header("authorization", "Bearer {other_feed_token}")
 }
 
 fn revision_json(page: Str, sequence: Int, editor: Str, fingerprint: Str) -> Text {
@@ -333,6 +343,51 @@ test "the server starts on a full disk if its scores are up to date" with scenar
     start([])
     expect reader.get("/rankings").int_at("pages.0.score") == 2
   })
+}
+
+// The same war is fought in two worlds, by aliases that have other lengths and sort the other way.
+fn post_secret_war(edit worlds: two_worlds.Worlds, outsiders: [TestClient]) {
+  renamed = short_war.replace("ann", "zachary").replace("bo", "m").replace("cy", "abigail")
+  _ = worlds.secretly_either(
+    owner: new_moderator("mod"),
+    outsiders: outsiders,
+    () => post_history("Tea", [1, 2, 3, 4, 5, 6], short_war),
+    () => post_history("Tea", [1, 2, 3, 4, 5, 6], renamed),
+  )
+
+  worlds.also_get(["/disputes?page=Tea", "/revisions?page=Tea"])
+}
+
+test "no stranger, reader or dismissed moderator can tell who edited a page" with scenarios {
+  set_time_limit(2m)
+  two_worlds.run(with_server, worlds => {
+    (reader, dismissed) = (sign_up("reader"), new_moderator("pat"))
+    expect log_in("boss").delete("/moderators/pat").status() == 204
+    post_secret_war(edit worlds, [anonymous(), reader, dismissed])
+
+    // These tie with it, so an alias could show in the order, or in a cursor.
+    for page in ["Coffee", "Water"] { post_in_order(page, "di:a ed:b di:a ed:b di:a ed:b") }
+    next = reader.get("/rankings?limit=2").text_at("next")
+    worlds.also_get(["/rankings?from={next}"])
+  })
+}
+
+// A feed has to be told a repeat from a contradiction, so a post that guesses a whole revision does
+// show that it's right (NOTES.md). A wrong guess mustn't show any more.
+test "a feed that guesses wrong can't tell who edited a page" with scenarios {
+  set_time_limit(2m)
+  two_worlds.run(
+    with_server,
+    worlds => {
+      mirror = another_feed()
+      post_secret_war(edit worlds, [mirror])
+
+      history = `{"page":"Tea","revisions":[{"sequence":2,"editor":"di","fingerprint":"b"}]}`
+      expect mirror.post("/histories", history).status() == 409
+      expect mirror.post("/revisions", revision_json("Tea", 2, "di", "b")).status() == 409
+    },
+    except: ["POST /revisions", "POST /histories"],
+  )
 }
 
 // Everyone shares the same pages, so the next two tests are about roles. They find each route by

@@ -1,5 +1,5 @@
 // The stored data, and the rules that every change to it follows.
-part pages, scores, delivery, proofs/state
+part pages, scores, delivery, privacy, proofs/state
 
 import server/http { Staff }
 import server/rules
@@ -7,6 +7,7 @@ import server/saved_state { Tx }
 import server/store
 import ./disputes { Summary, summarize }
 import ./history { NumberedHistory, Revision, Sequence, Title }
+import ./rankings { Wanted, rankings_reply }
 
 pub type State {
   // The keys keep each page's revisions in sequence, whatever order they arrived in.

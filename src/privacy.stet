@@ -1,0 +1,17 @@
+// Proves that the rankings give away no alias. They're all that a member who isn't a moderator can
+// read. Nothing calls this code.
+part of state
+
+// Only the revisions have aliases, and replacing them all makes no difference to the reply.
+// `fails nothing` rules out a refusal that depends on them.
+pub fn rankings_ignore_the_revisions(
+  edit state: State,
+  other: State,
+  wanted: Wanted,
+) -> ProofOnly<Bool> fails nothing {
+  claim result
+
+  before = rankings_reply(state, wanted)
+  state.revisions = copy other.revisions
+  proof_only(identical(before, rankings_reply(state, wanted)))
+}

@@ -13,6 +13,7 @@ import ./accounts
 import ./feed
 import ./moderation
 import ./rankings
+import ./renaming  // so that a release proves it
 import ./state { database }
 
 fn add_routes(edit router: http.Router<Text>) {

@@ -3,7 +3,8 @@
 part of state
 
 // Only the revisions have aliases, and replacing them all makes no difference to the reply.
-// `fails nothing` rules out a refusal that depends on them.
+// `fails nothing` rules out a refusal that depends on them. The summaries are made from them, and
+// renaming.stet covers that.
 pub fn rankings_ignore_the_revisions(
   edit state: State,
   other: State,

@@ -3,6 +3,10 @@
 ## Open questions
 SPEC.md is a brief, so each of these was decided here. The owner may want another answer.
 
+- **May an editor who only withdraws their own change be drawn into other people's fight?** Today
+  they may, though SPEC.md says "never". If the two overlap, a withdrawal can bring back a text that
+  one of the fighters took off, and a real revert would have the same fingerprints. So rules 1 and 2
+  promise only what fingerprints show. README.md has an example, under "Tangled histories".
 - **Do "their own separate changes" include changes that are on the page together?** Yes, so rule 8
   holds for those too. A real revert can have the same fingerprints, and then isn't counted against
   the other editor, even if it wipes out new edits or puts a text back. Rule 4 goes by the reverts
@@ -20,8 +24,10 @@ SPEC.md is a brief, so each of these was decided here. The owner may want anothe
   is filled.
 
 ## Rules that must always hold
-1. Undoing only my own edits never counts as conflict.
-2. Cleaning up after someone who doesn't undo me back never puts me in a dispute.
+1. Going back past only my own changes never counts as conflict. Withdrawing my change may count, if
+   someone else has changed the page since it last had the text that I leave.
+2. Cleaning up after someone who never goes back past a change of mine never puts me in a dispute
+   with them.
 3. An edit of mine is counted as undone at most once, and only if a later revision went back past it.
 4. Editors who repeatedly undo each other are found, and a page that's only busy never outranks theirs.
 5. Revisions that arrive late or twice give the same results as revisions that arrive once, in order.

@@ -32,7 +32,12 @@ The limits:
 - Two editors who really do fight, but only ever in such tangles, are missed.
 - An editor whose change overlaps other people's fight may be drawn into it.
   `cy:a ann:b bo:c di:d bo:a` reads as Bo undoing Ann and Di, even if Di had removed Ann's change,
-  and Bo only withdrew c.
+  and Bo only withdrew c. That can put someone who only undoes their own edits in a dispute. Here Ann
+  and Bo fight over the line x, and Di only adds and withdraws y, but is in a dispute with Bo:
+
+      cy:a ann:ax bo:a di:ay ann:axy bo:ay ann:axy di:ax bo:a
+      di:ay ann:axy bo:ay ann:axy bo:ay ann:axy di:ax bo:a
+
 - A new text is taken to build on the one before it, even if it really replaced that one's change.
 - A revert undoes just one edit for the text that it puts back. If that text came off in several
   steps, the later steps aren't counted.
@@ -107,8 +112,11 @@ Proved, for any history of a page:
   of separate pairs' rounds doesn't change who undid whom.
 - The disputes found are exactly the pairs who have each undone the other twice or more. Each pair
   is listed once, and each side has all of its reverts of the other and no others.
-- An editor who undoes only their own edits is in no dispute. Nor is one who never goes back to an
-  earlier text, however often others clean up after them.
+- Two editors are in a dispute only if each has brought back a text that was last on the page before
+  a change by the other. So an editor who only goes back past their own changes is in none. Nor is
+  one who never goes back to an earlier text, however often others clean up after them.
+- An editor whom the rules above count as undoing only their own edits is in no dispute. That's the
+  program's reading of the history, and "Tangled histories" shows how it can be wrong.
 - The score is the sum of the rounds, and is above 0 just when the page has a dispute.
 
 Proved of the stored data, taking the store's own code on trust:

@@ -1,6 +1,7 @@
 // Finds the editors who keep undoing each other on a page, and scores the page by that.
 import ./history { Revision }
-import ./tangles { keeps_to_own_part }
+import ./lineage { restores }
+import ./tangles { is_change_by, keeps_to_own_part }
 import ./undoing { find_undoers, undoes }
 
 // Each side of a dispute has made at least this many reverts of the other.
@@ -210,6 +211,8 @@ pub fn summarize(history: [Revision]) -> Summary {
   }
 }
 
+// This goes by the program's own reading of who undid whom, which can be wrong about an editor
+// whose change overlaps other people's fight. See "Tangled histories" in README.md.
 pub proof fn undoing_only_your_own_edits_is_no_dispute(
   history: [Revision],
   editor: Str,
@@ -226,7 +229,36 @@ pub proof fn undoing_only_your_own_edits_is_no_dispute(
   claim not are_in_dispute(history, editor, other) and not are_in_dispute(history, other, editor)
 }
 
-// This doesn't rest on what "undoes" means. However often a vandal is cleaned up after, nobody is
+// `editor` has brought back a text that was last on the page before some change by `other`.
+pub spec fn goes_back_past(history: [Revision], editor: Str, other: Str) -> Bool {
+  any revert in 0..history.size {
+    history[revert].editor == editor and any version in 0..revert {
+      restores(history, revert, version)
+        and any at in version + 1..revert { is_change_by(history, other, at) }
+    }
+  }
+}
+
+// This is put in terms of fingerprints, so it doesn't rest on what "undoes" means. It covers an
+// editor who only goes back past their own changes, and one whom `other` only cleans up after.
+pub proof fn a_dispute_takes_going_back_both_ways(history: [Revision], editor: Str, other: Str) {
+  require not goes_back_past(history, editor, other)
+
+  claim every revert in 0..history.size { not is_conflict(history, revert, editor, other) }
+  claim not are_in_dispute(history, editor, other) and not are_in_dispute(history, other, editor)
+
+  prove every revert in 0..history.size {
+    every target in 0..revert {
+      if undoes(history, revert, target) {
+        history[revert].editor != editor or history[target].editor != other
+      }
+    }
+  } by {
+    undoing.an_undoer_goes_back_past_the_edit(history, revert, target)
+  }
+}
+
+// Nor does this. However often a vandal is cleaned up after, nobody is
 // in dispute with them as long as each of their texts is new.
 pub proof fn cleaning_up_new_text_is_no_dispute(history: [Revision], vandal: Str, cleaner: Str) {
   require every at in 0..history.size {

@@ -121,3 +121,22 @@ test "editors who each change their own line of a page have no conflict" (seed: 
 
   expect find_conflicts(history_of(words)).is_empty()
 }
+
+// This is a known limit, and an open question in NOTES.md. Ann and Bo fight over the line x. Di
+// only adds and withdraws the line y, but withdrawing it brings back a text that Bo had taken off.
+test "an editor whose own change overlaps other people's fight can be drawn into it" {
+  history = history_of(
+    "cy:a ann:ax bo:a di:ay ann:axy bo:ay ann:axy di:ax bo:a"
+      + " di:ay ann:axy bo:ay ann:axy bo:ay ann:axy di:ax bo:a"
+  )
+  expect find_disputes(history).map(found => "{found.first.editor} {found.second.editor}").sorted()
+    == ["ann bo", "bo di"]
+}
+
+test "an editor who tries a change between the rounds of a fight isn't drawn into it" {
+  history = history_of("cy:a" + " ann:ax di:axy di:ax bo:a di:ay di:a".repeat(4))
+  expect find_conflicts(history)
+    .keys()
+    .all(((editor, opponent)) => editor != "di" and opponent != "di")
+  expect summarize(history) == Summary { score: 3, disputes: 1, revisions: 25 }
+}

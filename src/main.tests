@@ -1,12 +1,16 @@
 // These tests run the real server on a simulated network, disk and clock.
 import json
+import random
 import tasks
 import server/access_test { Customer }
 import server/request_search
 import server/scenarios { Reply, TestClient, anonymous, as_user, power_loss, start }
 import server/two_worlds
-import ./evidence { DisputeReport }
-import ./samples { history_of }
+import ./evidence { DisputeReport, RevisionReport }
+import ./history { Revision }
+import ./model
+import ./rankings { RankedPage, Rankings }
+import ./samples { history_of, random_history }
 
 const feed_token = "the-feed-token-for-tests"
 const other_feed_token = "another-feed-token-for-tests"
@@ -314,6 +318,113 @@ test "a history with a malformed revision, or with too many, is refused whole" w
     too_many = post_history("Tea", List.filled_by(5_001, at => at), "ann:a ".repeat(5_001))
     expect too_many.status() == 400 and too_many.contains("at most 5,000")
     expect sign_up("reader").get("/rankings").json_at("pages") == "[]"
+  })
+}
+
+test "whatever fails, a history is saved with its score or not at all" with scenarios {
+  with_server(() => {
+    reader = sign_up("reader")
+    reply = simulate(() => post_history("Tea", [1, 2, 3, 4, 5, 6], short_war))
+    power_loss()
+    start([])
+
+    ranked = reader.get("/rankings").json_at("pages")
+    added = post_history("Tea", [1, 2, 3, 4, 5, 6], short_war).int_at("added")
+    if ranked == "[]" {
+      expect added == 6 and reply.end is not :status(201)
+    } else {
+      expect added == 0 and ranked == `[{"page":"Tea","score":2,"disputes":1,"revisions":6}]`
+    }
+  })
+}
+
+// These two follow `next` to the end, a few items at a time.
+fn read_rankings(reader: TestClient, limit: Int) -> List<RankedPage> {
+  var pages = List<RankedPage>(), from = ""
+  loop {
+    reply = json.decode<Rankings>(reader.get("/rankings?limit={limit}&from={from}").body)
+    pages.extend(reply.pages)
+    from = reply.next else return pages
+  }
+}
+
+fn read_revisions(moderator: TestClient, page: Str, limit: Int) -> List<RevisionReport> {
+  var reports = List<RevisionReport>(), from = 0
+  loop {
+    reply = moderator.get("/revisions?page={page.percent_encode()}&limit={limit}&from={from}")
+    reports.append(json.decode<List<RevisionReport>>(reply.json_at("revisions")))
+    from = json.decode<Int?>(reply.json_at("next")) else return reports
+  }
+}
+
+// A page's whole history on the wiki, and the positions that the server has accepted so far.
+data ModelPage { title: Text, history: List<Revision>, accepted: Set<Int> = Set() }
+
+// Posts a few revisions, which may be late or repeats. Now and then, one is a contradiction.
+fn ModelPage.post_some(edit self, edit rng: random.Rng) {
+  batch = List.filled_by(1 + rng.below(20), _ => Int(rng.below(@history.size)))
+  words = batch.map(at => "{@history[at].editor}:{@history[at].fingerprint}").join(" ")
+  if rng.below(5) == 0 {
+    taken = @accepted.keys() + batch
+    reply = post_history(@title, batch + [taken[rng.below(taken.size)]], "{words} forger:forged")
+    expect reply.status() == 409
+  } else {
+    known = @accepted.size
+    @accepted.extend(batch)
+    expect post_history(@title, batch, words).int_at("added") == @accepted.size - known
+  }
+}
+
+test "the replies agree with the model, whatever has arrived or been refused" (seed: u64)
+    with scenarios {
+  with_server(() => {
+    var rng = random.new(seed), expected = List<RankedPage>()
+    var pages = ["Tea", "Te", "Té", "A&B=C+D", "Tea/..", "tea"].map(title => ModelPage {
+      title,
+      history: random_history(edit rng),
+    })
+
+    for _ in 0..24 {
+      chosen = rng.below(pages.size)
+      pages[chosen].post_some(edit rng)
+    }
+
+    power_loss()
+    start([])
+    admin = log_in("boss")
+    for page in pages {
+      disputes = admin.get("/disputes?page={page.title.percent_encode()}")
+      if page.accepted.is_empty() {
+        expect disputes.status() == 404
+        continue
+      }
+
+      sequences = page.accepted.keys().sorted()
+      history = sequences.map(at => page.history[at])
+      (rounds, undoers) = (model.rounds(history), model.undoers(history))
+      expect json.decode<List<DisputeReport>>(disputes.json_at("disputes"))
+          .map(found => found.rounds)
+        == rounds.sorted().reversed()
+
+      reports = read_revisions(admin, page.title, 4 + rng.below(8))
+      expect reports.map(report => report.sequence) == sequences
+      expect reports.map(report => Revision {
+        editor: report.editor,
+        fingerprint: report.fingerprint,
+      }) == history
+
+      expect reports.map(report => report.undone_by)
+        == undoers.map(undoer => undoer.map(at => sequences[at]))
+      expected.push(RankedPage {
+        page: page.title,
+        score: rounds.sum(),
+        disputes: rounds.size,
+        revisions: history.size,
+      })
+    }
+
+    expected.sort_by(ranked => (-ranked.score, ranked.page[..]))
+    expect read_rankings(admin, 1 + rng.below(4)) == expected
   })
 }
 

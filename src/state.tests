@@ -1,4 +1,5 @@
 import random
+import system { FakeDisk, FakeEnv }
 import ./model
 import ./samples { random_history }
 
@@ -83,5 +84,26 @@ test "a page's history is in numeric order, and has nothing from a page with a s
     expect state.sequences(page) == in_order
     expect state.history(page)
       == in_order.map(sequence => Revision { editor: page, fingerprint: "{sequence}" })
+  }
+}
+
+// Saves more wrong scores than one change corrects, as a release with other rules might have.
+fn save_wrong_scores() {
+  database.change(rules.no_caller(), (state, tx) => {
+    tx.skip_proof()
+    for number in 0..1_001 {
+      state.revisions.put(("Page {number}", 1), by_ann)
+      state.summaries.put("Page {number}", Summary { score: 2, disputes: 1, revisions: 1 })
+    }
+  })
+}
+
+test "every wrong score is corrected, even if that takes several changes"
+    with Fs, Disk, FileInfo, FileControl = FakeDisk.new(), Env = FakeEnv.new() {
+  with saved_state.Store = database.open() {
+    save_wrong_scores()
+    correct_stored_scores()
+    expect database.state().summaries.all().values()
+      == List.filled(1_001, Summary { score: 0, disputes: 0, revisions: 1 })
   }
 }

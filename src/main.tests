@@ -305,7 +305,8 @@ test "a history is posted in one request, in any order, and is saved whole or no
 
     expect post_history("Tea", [6, 1, 3, 1], "ann:b cy:a bo:a cy:a").int_at("added") == 3
     expect post_history("Tea", [2, 3], "di:x di:y").text_at("error") == "contradiction"
-    expect post_history("Tea", [1, 2, 3, 4, 5, 6], short_war).int_at("added") == 3
+    partly_new = post_history("Tea", [1, 2, 3, 4, 5, 6], short_war)
+    expect partly_new.status() == 201 and partly_new.int_at("added") == 3
     expect post_history("Tea", [1, 2, 3, 4, 5, 6], short_war).status() == 200
     expect reader.get("/rankings").json_at("pages")
       == `[{"page":"Tea","score":2,"disputes":1,"revisions":6}]`
@@ -428,6 +429,32 @@ test "the replies agree with the model, whatever has arrived or been refused" (s
   })
 }
 
+test "both routes keep a revision byte for byte" with scenarios {
+  with_server(() => {
+    expect post("Tea", 1, "Ann", "Ab").status() == 201
+    expect post_history("Tea", [1], "Ann:Ab").status() == 200
+    for (editor, fingerprint) in [("ann", "Ab"), ("Ann", "ab"), ("Ann ", "Ab"), ("Ann", " Ab")] {
+      expect post("Tea", 1, editor, fingerprint).status() == 409
+    }
+
+    for page in ["tea", "Tea "] { expect post(page, 1, "bo", "c").status() == 201 }
+  })
+}
+
+test "a list has 50 items by default, and 200 at most" with scenarios {
+  with_server(() => {
+    expect post_history("Tea", List.filled_by(201, at => at), "ann:a ".repeat(201)).status() == 201
+    for number in 0..200 { expect post("Page {number}", 1, "ann", "a").status() == 201 }
+
+    admin = log_in("boss")
+    for (path, items) in [("/rankings?from=", "pages"), ("/revisions?page=Tea", "revisions")] {
+      expect admin.get(path).int_at("{items}.size") == 50
+      expect admin.get("{path}&limit=200").int_at("{items}.size") == 200
+      for limit in [0, 201] { expect admin.get("{path}&limit={limit}").status() == 400 }
+    }
+  })
+}
+
 // The first release saved this, with a score of 2 for Tinkering and 0 for Two fights. After "cy:a",
 // one has "ann:b ann:a bo:c bo:a" 4 times, and the other "ann:b bo:a di:c ed:a" 20 times.
 const first_release_data = embed "first_release_data/"
@@ -442,6 +469,24 @@ test "data from the first release is ranked by today's rules, even if a start is
     expect sign_up("reader").get("/rankings").json_at("pages")
       == `[{"page":"Two fights","score":38,"disputes":2,"revisions":81},`
         + `{"page":"Tinkering","score":0,"disputes":0,"revisions":17}]`
+  })
+}
+
+test "the server doesn't start until it can save its corrections" with scenarios {
+  with_server(() => {
+    scenarios.kill()
+    for (name, contents) in first_release_data { scenarios.write_file("old/{name}", contents) }
+    scenarios.set_disk_fault(:full)
+    since = scenarios.checkpoint()
+
+    // Adding an admin would need the disk too.
+    start(["DATA=old", "ADMIN_NAME=", "ADMIN_PASSWORD="])
+    expect anonymous().get("/healthz").end is :refused
+    expect since.exit_codes() == [1]
+
+    scenarios.set_disk_fault(:ok)
+    start(["DATA=old"])
+    expect sign_up("reader").get("/rankings").int_at("pages.0.score") == 38
   })
 }
 

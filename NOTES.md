@@ -7,6 +7,9 @@ SPEC.md is a brief, so each of these was decided here. The owner may want anothe
   they may, though SPEC.md says "never". If the two overlap, a withdrawal can bring back a text that
   one of the fighters took off, and a real revert would have the same fingerprints. So rules 1 and 2
   promise only what fingerprints show. README.md has an example, under "Tangled histories".
+- **May a feed learn who made a revision?** Only by guessing it. A repeat gets 200 and a
+  contradiction 409, so a feed that knows a revision's number and fingerprint can try aliases until
+  one fits, even if another feed posted it. Give a token only to a feed that may know the aliases.
 - **Do "their own separate changes" include changes that are on the page together?** Yes, so rule 8
   holds for those too. A real revert can have the same fingerprints, and then isn't counted against
   the other editor, even if it wipes out new edits or puts a text back. Rule 4 goes by the reverts
@@ -31,12 +34,15 @@ SPEC.md is a brief, so each of these was decided here. The owner may want anothe
 3. An edit of mine is counted as undone at most once, and only if a later revision went back past it.
 4. Editors who repeatedly undo each other are found, and a page that's only busy never outranks theirs.
 5. Revisions that arrive late or twice give the same results as revisions that arrive once, in order.
-6. Only moderators see who is on each side, and only the feed can add revisions.
+6. Only moderators see who is on each side, and only the feed can add revisions. No reply to another
+   member or to a stranger depends on what the editors are called.
 7. A revision that was acknowledged is never lost or rewritten.
 8. Editors who only make, withdraw and remake their own separate changes are never in a dispute
    with each other, however they take turns.
 9. Separate pairs who each add and remove their own change to one version get the same disputes and
    rounds, however their rounds are interleaved.
+10. A page's score and counts are always those of its whole stored history, and agree with the
+    evidence that moderators see.
 
 ## Other rules
 - If two different revisions are posted under one number, the first to arrive is kept. That and a

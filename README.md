@@ -90,11 +90,13 @@ The last two answer, apart from the spacing:
 `GET /rankings` and `GET /revisions` take a `limit`, which is 50 by default and 200 at most. Pass a
 reply's `next` as `from` to get the rest.
 
-A title may have 512 bytes, and an alias or a fingerprint 256. A page holds 200,000 revisions, and
-after that a new one gets 409 `page_full`. Revisions are kept in memory as well as on disk. Each
-post scores its page afresh, which takes about 25 ms for a full page, or 150 ms with the longest
-aliases and fingerprints, so load old revisions through `/histories`. A full page that's tangled
-throughout takes about 150 ms, or 450 ms with the longest fields.
+A title may have 512 bytes, an alias or a fingerprint 256, and the body of `POST /histories` 4 MiB.
+A page holds 200,000 revisions, and after that a new one gets 409 `page_full`.
+
+Revisions are kept in memory as well as on disk. Each post scores its page afresh, which takes about
+25 ms for a full page, or 150 ms with the longest aliases and fingerprints, so load old revisions
+through `/histories`. A full page that's tangled throughout takes about 150 ms, or 450 ms with the
+longest fields.
 
 Each start scores every page before it serves, and corrects any score that an earlier release saved
 by other rules.
@@ -117,18 +119,49 @@ Proved, for any history of a page:
   one who never goes back to an earlier text, however often others clean up after them.
 - An editor whom the rules above count as undoing only their own edits is in no dispute. That's the
   program's reading of the history, and "Tangled histories" shows how it can be wrong.
-- The score is the sum of the rounds, and is above 0 just when the page has a dispute.
+- The score is the sum of the rounds, and is above 0 just when the page has a dispute. The counts of
+  disputes and revisions are exact.
+- Moderators get each dispute once, longest first. Each side has its reverts in order, with the
+  revision that each restored and just the opponent's edits that it undid. The rounds add up to the
+  score.
+- Moderators get the revisions from `from` on, up to `limit`, each with what it restored and what
+  undid it. `next` is the first that didn't fit.
 
-Proved of the stored data, taking the store's own code on trust:
-- No route changes or removes a revision.
-- When recording a post succeeds, all of its revisions are in the store, and if any was new, the
-  page's score is worked out from its whole stored history.
+Proved of the stored data:
+- No route changes or removes a revision. That's also checked at each change.
+- The history that's scored, and that moderators read, is all of the page's stored revisions, in
+  sequence, and no other page's.
+- Recording a post is refused just if it contradicts the page or itself, or would take the page over
+  200,000 revisions. Otherwise all of its revisions are stored, no others are, and `added` counts
+  the new ones.
+- Any change to a page's revisions or ranking, by a route or at startup, leaves it with the score and
+  counts that its whole history gives. So in a store that this release began, the ranked pages are
+  just those with a revision, and every score is right. The count of revisions is also checked at
+  each change, but the score isn't.
+- The same revisions give the same scores and histories, in any order or batches and with any
+  repeats, as long as no post is refused.
+- The search at startup finds just the ranked pages whose score or counts are wrong, and correcting a
+  batch of them makes each right. It trusts that earlier releases ranked every page that they stored.
+- Each page in the rankings is shown with its own stored score and counts.
+
+Proved about aliases:
+- The reply to `GET /rankings` doesn't depend on the stored revisions, other than by the pages' stored
+  scores and counts. Those stay the same however the editors are renamed.
+
+The proofs take the store's own code on trust. They cover the calls that return, so they don't rule
+out a panic, or running out of time or memory. They start once a request has been read, and stop
+before its reply is turned into JSON.
 
 Only tested:
-- That late, repeated and simultaneous posts give the same results. Shuffled histories are compared
-  with a plain model.
+- That each handler passes its request to the proved code, and sends its answer with the right status.
+  The replies are compared with a plain model, after late, repeated and refused posts.
+- That simultaneous posts give the same results, and that malformed ones are refused.
 - That interleaved pairs get the rounds that they fought, including where a change takes several saves.
-- That a start corrects the stored scores, on data that the first release saved.
-- That an acknowledged revision survives crashes and disk faults, and which posts are refused.
-- The order of the rankings, and turning the findings into the replies.
-- Who may use each route.
+- That a start saves every batch of corrections before it serves, or else exits.
+- That an acknowledged revision survives crashes and disk faults, and a post is saved whole or not at
+  all.
+- The order of the rankings, and that paging through them reaches every page.
+- Who may use each route, and that no other reply to a stranger, a reader or a feed depends on an
+  alias. The exception is that a feed which guesses a whole revision is told that it's a repeat.
+  Nothing checks how long a reply takes.
+- That a full page can be posted and read within the server's limits.

@@ -35,11 +35,12 @@ fn store_after(posts: [Post]) -> State {
   var state = State {}
   for at, post in posts {
     invariant state.holds_just(posts[..at])
+
+    // A new store is scored, and each post keeps it so.
     invariant every page: Text { state.is_scored(page) }
 
     spec before = state
     _ = state.record(post.page, post.revisions)
-    proof one_more_post(before, state, posts, at)
     prove every page: Text { state.is_scored(page) } by {
       a_scored_page_stays_scored(before, state, page)
     }
@@ -74,7 +75,6 @@ pub fn delivery_makes_no_difference(prompt: [Post], late: [Post], page: Str) -> 
   prove if delivers_all(prompt, late) and delivers_all(late, prompt) {
     one.has_same_results(other, page)
   } by {
-    same_deliveries_give_the_same_revisions(one, other, prompt, late, page)
     same_revisions_give_the_same_results(one, other, page)
   }
 

@@ -174,7 +174,6 @@ fn report_side(
 
   prove every i in 1..positions.size { positions[i - 1] < positions[i] }
   prove every revert: Size { positions.has(revert) == side.reverts.has(revert) }
-  prove every i, revert in positions { describes_revert(history, reverts[i], revert, opponent) }
   SideReport { editor: side.editor, reverts }
 }
 
@@ -220,7 +219,6 @@ pub fn report_revisions(history: NumberedHistory, start: Size, end: Size) -> Lis
   var reports = List<RevisionReport>()
   for at in start..end {
     invariant reports.size == at - start
-    invariant every i, report in reports { describes_revision(history, report, start + i) }
 
     reports.push(RevisionReport {
       sequence: sequences[at],

@@ -97,6 +97,4 @@ pub proof fn same_revisions_give_the_same_history(one: State, other: State, page
 
   claim one.stored_sequences(page) == other.stored_sequences(page)
   claim one.stored_history(page) == other.stored_history(page)
-
-  only_one_list_of_sequences(other, page, one.stored_sequences(page))
 }

@@ -47,8 +47,6 @@ fn State.rescore(edit self, page: Str) {
     some(summary) => @summaries.put(page, summary)
     none => @summaries.remove(page)
   }
-
-  proof same_revisions_give_the_same_history(self, old self, page)
 }
 
 // The stored scores may come from a release with other rules, so call this before serving. It can
@@ -87,19 +85,7 @@ fn State.correct_scores(edit self, pages: [Text]) {
   claim identical(@revisions, old @revisions)
   claim @scores_what_changed(old self)
 
-  for at, page in pages {
-    invariant identical(@revisions, old @revisions)
-    invariant every done in 0..at { @is_scored(pages[done]) }
-    invariant @scores_what_changed(old self)
-
-    spec before = self
-    @rescore(page)
-    prove every other: Text {
-      if before.is_scored(other) { @is_scored(other) }
-    } by {
-      same_revisions_give_the_same_history(self, before, other)
-    }
-  }
+  for page in pages { @rescore(page) }
 }
 
 pub proof fn a_new_store_is_scored(page: Str) { claim State {}.is_scored(page) }

@@ -215,6 +215,7 @@ pub proof fn the_edit_after_a_restored_version_is_undone(
       else revert
     a_reversed_edit_is_undone(history, remover, target)
   } else {
+    // The edit took the version's text off, and `revert` puts it back.
     a_reversed_edit_is_undone(history, revert, target)
   }
 }

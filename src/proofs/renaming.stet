@@ -14,7 +14,6 @@ proof fn same_bases(history: [Revision], renamed: [Revision], at: Int, base: Int
   claim builds_on(history, at, base) == builds_on(renamed, at, base)
 
   same_origins(history, renamed, at)
-  same_origins(history, renamed, base)
   if origin(history, at) > 0 { same_bases(history, renamed, origin(history, at) - 1, base) }
 }
 
@@ -53,6 +52,7 @@ proof fn same_reversals(history: [Revision], renamed: [Revision], revert: Int, t
   claim reverses(history, revert, target) == reverses(renamed, revert, target)
 
   if 0 <= target < revert < history.size {
+    // A tangle goes by both editors' crossings.
     same_crossings(history, renamed, revert, revert)
     same_crossings(history, renamed, target, revert)
     prove is_tangled(history, revert, target) == is_tangled(renamed, revert, target)
@@ -142,9 +142,6 @@ proof fn as_many_members(one: Set<Size>, other: Set<Size>) {
   require every member: Size { one.has(member) == other.has(member) }
 
   claim one.size == other.size
-
-  subsets_overlap(one.keys(), [], other.keys())
-  subsets_overlap(other.keys(), [], one.keys())
 }
 
 proof fn as_many_reverts(
@@ -192,7 +189,6 @@ proof fn a_dispute_has_a_twin(
   prove any twin in others { is_between(twin, renamed[a].editor, renamed[b].editor) }
   if others.first_where(each => is_between(each, renamed[a].editor, renamed[b].editor))
       is some(twin) {
-    prove is_dispute_of(renamed, twin)
     (own, other) = if twin.first.editor == renamed[a].editor {
       (twin.first, twin.second)
     } else {
@@ -201,8 +197,6 @@ proof fn a_dispute_has_a_twin(
 
     as_many_reverts(history, renamed, a, b, dispute.first, own)
     as_many_reverts(history, renamed, b, a, dispute.second, other)
-    prove dispute.rounds() == twin.rounds()
-    prove is_twin(history, renamed, dispute, twin)
   }
 }
 

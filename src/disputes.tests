@@ -122,15 +122,20 @@ test "editors who each change their own line of a page have no conflict" (seed: 
   expect find_conflicts(history_of(words)).is_empty()
 }
 
-// This is a known limit, and an open question in NOTES.md. Ann and Bo fight over the line x. Di
-// only adds and withdraws the line y, but withdrawing it brings back a text that Bo had taken off.
-test "an editor whose own change overlaps other people's fight can be drawn into it" {
+// Ann and Bo fight over the line x. Di only adds and withdraws the line y, though withdrawing it
+// brings back a text that Bo had taken off.
+test "an editor whose own change overlaps other people's fight isn't drawn into it" {
   history = history_of(
     "cy:a ann:ax bo:a di:ay ann:axy bo:ay ann:axy di:ax bo:a"
       + " di:ay ann:axy bo:ay ann:axy bo:ay ann:axy di:ax bo:a"
   )
   expect find_disputes(history).map(found => "{found.first.editor} {found.second.editor}").sorted()
-    == ["ann bo", "bo di"]
+    == ["ann bo"]
+}
+
+test "having once cleaned up after a vandal doesn't turn later withdrawals into a dispute" {
+  separate_changes = " ann:ab bo:abc ann:ac bo:a bo:ac ann:abc bo:ab ann:a".repeat(4)
+  expect score("cy:a vandal:x ann:a" + separate_changes) == 0
 }
 
 test "an editor who tries a change between the rounds of a fight isn't drawn into it" {

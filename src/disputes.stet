@@ -271,21 +271,35 @@ pub proof fn cleaning_up_new_text_is_no_dispute(history: [Revision], vandal: Str
     and not are_in_dispute(history, cleaner, vandal)
 }
 
-// Nor does this. It holds however the two take turns, and whatever others do to the rest of the
-// page.
+// Nor does this. Since the version that `revert` restores, its editor has kept to their own part of
+// the page. It holds whatever they did before that, and whatever others do to the rest of the page.
+pub proof fn withdrawing_your_own_change_is_no_conflict(
+  history: [Revision],
+  revert: Int,
+  version: Int,
+  editor: Str,
+  other: Str,
+  texts: [tangles.SplitText],
+) {
+  require restores(history, revert, version)
+  require keeps_to_own_part(history, editor, texts, version, revert)
+
+  claim not is_conflict(history, revert, editor, other)
+
+  tangles.separate_work_never_crosses(history, editor, texts, version, revert)
+}
+
+// So an editor who always keeps to their own part is in no dispute, whatever `other` does.
 pub proof fn separate_changes_are_no_dispute(
   history: [Revision],
-  one: Str,
+  editor: Str,
   other: Str,
-  split_for_one: [tangles.SplitText],
-  split_for_other: [tangles.SplitText],
+  texts: [tangles.SplitText],
 ) {
-  require keeps_to_own_part(history, one, split_for_one)
-  require keeps_to_own_part(history, other, split_for_other)
+  require keeps_to_own_part(history, editor, texts, 0, history.size - 1)
 
-  claim every revert in 0..history.size { not is_conflict(history, revert, one, other) }
-  claim not are_in_dispute(history, one, other)
+  claim every revert in 0..history.size { not is_conflict(history, revert, editor, other) }
+  claim not are_in_dispute(history, editor, other)
 
-  tangles.separate_work_never_crosses(history, one, split_for_one)
-  tangles.separate_work_never_crosses(history, other, split_for_other)
+  tangles.separate_work_never_crosses(history, editor, texts, 0, history.size - 1)
 }

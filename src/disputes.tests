@@ -1,5 +1,5 @@
 import random
-import ./samples { history_of }
+import ./samples { history_of, random_history }
 
 fn score(words: Str) -> Int { summarize(history_of(words)).score }
 
@@ -120,6 +120,22 @@ test "editors who each change their own line of a page have no conflict" (seed: 
   }
 
   expect find_conflicts(history_of(words)).is_empty()
+}
+
+test "an editor who keeps to their own line undoes nobody, whatever else happens" (seed: u64) {
+  // Before this, e0 may have undone anyone. From here on, the others fight over the second line.
+  var rng = random.new(seed)
+  var history = random_history(edit rng) + history_of("cy:00"), lines = [0, 0]
+  start = history.size
+  for _ in 0..rng.below(60) {
+    editor = rng.below(3)
+    lines[min(editor, 1)] = rng.below(3)
+    history += history_of("e{editor}:{lines[0]}{lines[1]}")
+  }
+
+  for (editor, _), reverts in find_conflicts(history) {
+    expect editor != "e0" or reverts.all(revert => revert < start)
+  }
 }
 
 // Ann and Bo fight over the line x. Di only adds and withdraws the line y, though withdrawing it

@@ -212,13 +212,22 @@ pub spec fn are_in_order(changes: [Change]) -> Bool {
 // A revision's real text, which the service never sees, split into one editor's part and the rest.
 pub spec data SplitText { own: Text, rest: Text }
 
-// `editor` changes only their own part of the page, and nobody else changes that part.
-pub spec fn keeps_to_own_part(history: [Revision], editor: Str, texts: [SplitText]) -> Bool {
+// In the edits `from + 1..=to`, `editor` changes only their own part of the page, and nobody else
+// changes that part.
+pub spec fn keeps_to_own_part(
+  history: [Revision],
+  editor: Str,
+  texts: [SplitText],
+  from: Int,
+  to: Int,
+) -> Bool {
   texts.size == history.size
-    and (every a in 0..texts.size {
-      every b in 0..texts.size { same_text(history, a, b) == (texts[a] == texts[b]) }
+    and 0 <= from
+    and to < history.size
+    and (every a in from..=to {
+      every b in from..=to { same_text(history, a, b) == (texts[a] == texts[b]) }
     })
-    and every at in 1..texts.size {
+    and every at in from + 1..=to {
       if history[at].editor == editor {
         texts[at].rest == texts[at - 1].rest
       } else {
@@ -227,13 +236,23 @@ pub spec fn keeps_to_own_part(history: [Revision], editor: Str, texts: [SplitTex
     }
 }
 
-pub proof fn separate_work_never_crosses(history: [Revision], editor: Str, texts: [SplitText]) {
-  require keeps_to_own_part(history, editor, texts)
+pub proof fn separate_work_never_crosses(
+  history: [Revision],
+  editor: Str,
+  texts: [SplitText],
+  from: Int,
+  to: Int,
+) {
+  require keeps_to_own_part(history, editor, texts, from, to)
 
-  claim every revert in 0..history.size { not crosses(history, editor, revert) }
+  claim every revert in from..=to {
+    every version in from..revert {
+      not (restores(history, revert, version) and crosses(history, editor, revert))
+    }
+  }
 
-  prove every revert in 0..history.size {
-    every version in 0..revert {
+  prove every revert in from..=to {
+    every version in from..revert {
       fits(trail(history, editor, version, revert), texts, version, revert)
     }
   }

@@ -3,10 +3,10 @@
 ## Open questions
 SPEC.md is a brief, so each of these was decided here. The owner may want another answer.
 
-- **May an editor who only withdraws their own change be drawn into other people's fight?** Today
-  they may, though SPEC.md says "never". If the two overlap, a withdrawal can bring back a text that
-  one of the fighters took off, and a real revert would have the same fingerprints. So rules 1 and 2
-  promise only what fingerprints show. README.md has an example, under "Tangled histories".
+- **May a withdrawal count if its editor has also just undone someone, or been undone?** Today it
+  may, though SPEC.md says "never", since a real revert can have the same fingerprints. Going by
+  each revert's own circle alone would make that rarer, but would drop most rounds of an editor who
+  switches between wordings. README.md has the rule, under "Tangled histories".
 - **May a feed learn who made a revision?** Only by guessing it. A repeat gets 200 and a
   contradiction 409, so a feed that knows a revision's number and fingerprint can try aliases until
   one fits, even if another feed posted it. Give a token only to a feed that may know the aliases.
@@ -27,8 +27,9 @@ SPEC.md is a brief, so each of these was decided here. The owner may want anothe
   is filled.
 
 ## Rules that must always hold
-1. Going back past only my own changes never counts as conflict. Withdrawing my change may count, if
-   someone else has changed the page since it last had the text that I leave.
+1. Going back past only my own changes never counts as conflict. Nor does withdrawing or remaking my
+   change, if since the page last had the text that I leave, I've changed only my own part of it and
+   nobody else has changed that part.
 2. Cleaning up after someone who never goes back past a change of mine never puts me in a dispute
    with them.
 3. An edit of mine is counted as undone at most once, and only if a later revision went back past it.
@@ -37,8 +38,8 @@ SPEC.md is a brief, so each of these was decided here. The owner may want anothe
 6. Only moderators see who is on each side, and only the feed can add revisions. No reply to another
    member or to a stranger depends on what the editors are called.
 7. A revision that was acknowledged is never lost or rewritten.
-8. Editors who only make, withdraw and remake their own separate changes are never in a dispute
-   with each other, however they take turns.
+8. An editor who only makes, withdraws and remakes their own separate changes, which nobody else
+   touches, is never in a dispute, whatever others do in between.
 9. Separate pairs who each add and remove their own change to one version get the same disputes and
    rounds, however their rounds are interleaved.
 10. A page's score and counts are always those of its whole stored history, and agree with the

@@ -20,24 +20,22 @@ the editors who keep undoing each other, and ranks the pages by that.
 ### Tangled histories
 In `cy:a ann:b bo:c ann:d bo:a`, Bo may have wiped out Ann's two edits, or each may have made a
 change and withdrawn it. Fingerprints can't tell, so only Bo's own edit is counted as undone. The
-rule is that **a revert counts between two editors only once one of them has been seen to cross
-someone's work,** in that revert or in an earlier one of their own on the page.
+rule is that **a revert counts against other editors only if its own editor is seen to have crossed
+someone's work since the version that it restores.**
 
-To see that, join the edits from the restored version up to the revert into a circle. An editor has
+To see that, join the edits from a restored version up to its revert into a circle. An editor has
 crossed someone's work if, exactly once on the way round, they find a text other than the one that
 they left. Others then made a change that only this editor could have reversed. That's so of every
-ordinary revert, whose editor has made no other edit since the version that it restores.
+ordinary revert, whose editor has made no other edit since the version that it restores. The
+crossing may be in the revert's own circle, or in a smaller one inside it that its editor began or
+ended.
 
 The limits:
-- Two editors who really do fight, but only ever in such tangles, are missed.
-- An editor whose change overlaps other people's fight may be drawn into it.
-  `cy:a ann:b bo:c di:d bo:a` reads as Bo undoing Ann and Di, even if Di had removed Ann's change,
-  and Bo only withdrew c. That can put someone who only undoes their own edits in a dispute. Here Ann
-  and Bo fight over the line x, and Di only adds and withdraws y, but is in a dispute with Bo:
-
-      cy:a ann:ax bo:a di:ay ann:axy bo:ay ann:axy di:ax bo:a
-      di:ay ann:axy bo:ay ann:axy bo:ay ann:axy di:ax bo:a
-
+- A real revert in such a tangle isn't counted, so two editors who only ever fight that way are
+  missed, and two who both keep switching between wordings lose some rounds.
+- An editor who withdraws their own change may still be counted as undoing someone else, if they
+  crossed anyone's work since the page last had the text that they leave. So two fights that are on
+  the page together can show a dispute between editors of different pairs.
 - A new text is taken to build on the one before it, even if it really replaced that one's change.
 - A revert undoes just one edit for the text that it puts back. If that text came off in several
   steps, the later steps aren't counted.
@@ -106,9 +104,10 @@ Proved, for any history of a page:
 - The edits found to be undone are exactly those that the rules above name. None is undone twice,
   or by a revision that doesn't go back past it, and one that changed nothing is never undone.
 - Tangles apart, the edit after a restored version is undone by then, and a new edit is undone by
-  the first revert that goes back past it.
-- Two editors who each change only their own part of a page, which nobody else changes, are never
-  counted as undoing each other, however their edits overlap.
+  the first revert that goes back past it. An ordinary revert is never taken for a tangle.
+- A revert is never counted against anyone else if, since the version that it restores, its editor
+  has changed only their own part of the page, and nobody else has changed that part. So an editor
+  who always keeps to such a part is in no dispute, whatever others do to the rest of the page.
 - If editors add changes to a page's first text, and others remove each at once, a removal undoes
   just its own round's addition, and an addition just the last removal of that change. So the order
   of separate pairs' rounds doesn't change who undid whom.

@@ -40,18 +40,28 @@ fn shows_crossing(history: [Revision], editor: Str, revert: Int) -> Bool {
   gaps == 1
 }
 
+// The revert's own circle shows its editor crossing someone's work, or one inside it does that they
+// began or ended.
+fn is_clear(history: [Revision], restored: Int, revert: Int) -> Bool {
+  editor = history[revert].editor
+  for end in restored..=revert {
+    start = restored_by(history, end) else continue
+    is_theirs = history[start + 1].editor == editor or history[end].editor == editor
+    if start >= restored and is_theirs and shows_crossing(history, editor, end) { return true }
+  }
+
+  false
+}
+
 // Replays the history, and returns who undid each revision.
 pub fn undoers(history: [Revision]) -> List<Int?> {
   on_page = contents(history)
-  var undone_by = List<Int?>.filled(history.size, none), have_crossed = Set<Text>()
+  var undone_by = List<Int?>.filled(history.size, none)
   for revert, revision in history {
     restored = restored_by(history, revert) else continue
-    if shows_crossing(history, revision.editor, revert) { have_crossed.add(revision.editor) }
+    counts_against_others = is_clear(history, restored, revert)
     for between in restored + 1..revert {
-      pair = [revision.editor, history[between].editor]
-      is_clear =
-        pair.any(editor => have_crossed.has(editor) or shows_crossing(history, editor, revert))
-      if pair[0] != pair[1] and not is_clear { continue }
+      if history[between].editor != revision.editor and not counts_against_others { continue }
 
       (own, put_back) = (history[between].fingerprint, revision.fingerprint)
       is_wiped_out = not on_page[between - 1].has(own)

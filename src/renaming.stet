@@ -7,7 +7,7 @@ import ./disputes {
 }
 import ./history { Revision }
 import ./lineage { builds_on, origin }
-import ./tangles { crosses, has_crossed, is_change_by, is_tangled, trail }
+import ./tangles { crosses, is_tangled, trail }
 import ./undoing { removes, reverses, undoes }
 
 // The two histories have the same texts, and the same revisions share an editor.

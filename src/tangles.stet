@@ -30,55 +30,74 @@ pub spec fn trail(history: [Revision], editor: Str, version: Int, end: Int) -> T
   Trail { first, last: end, gaps: gaps + gap(history, last, end - 1) }
 }
 
-// The circle that `revert` closes shows that the work of `editor` has crossed someone else's.
-pub spec fn crosses(history: [Revision], editor: Str, revert: Int) -> Bool {
+// `editor` begins or ends the circle from `version` to `revert`, and it shows that their work has
+// crossed someone else's.
+pub spec fn crosses(history: [Revision], editor: Str, version: Int, revert: Int) -> Bool {
+  restores(history, revert, version)
+    and (history[version + 1].editor == editor or history[revert].editor == editor)
+    and has_one_gap(history, editor, version, revert)
+}
+
+pub spec fn has_one_gap(history: [Revision], editor: Str, version: Int, revert: Int) -> Bool {
+  trail(history, editor, version, revert) is some(circle)
+    and circle.gaps + gap(history, circle.last, circle.first - 1) == 1
+}
+
+// Since the version that `revert` restores, its editor is seen to have crossed someone's work.
+pub spec fn is_settled(history: [Revision], revert: Int) -> Bool {
   any version in 0..revert {
-    restores(history, revert, version)
-      and trail(history, editor, version, revert) is some(circle)
-      and circle.gaps + gap(history, circle.last, circle.first - 1) == 1
+    restores(history, revert, version) and any to in 0..=revert {
+      any from in version..to { crosses(history, history[revert].editor, from, to) }
+    }
   }
 }
 
-pub spec fn has_crossed(history: [Revision], editor: Str, revert: Int) -> Bool {
-  crosses(history, editor, revert) or any own in 0..=revert {
-    is_change_by(history, editor, own) and crosses(history, editor, own)
-  }
-}
-
-// For all that has been shown, these two editors only made and withdrew their own changes.
+// `target` is someone else's edit, and `revert` may only have withdrawn or remade its editor's own
+// change.
 pub spec fn is_tangled(history: [Revision], revert: Int, target: Int) -> Bool {
   0 <= target < revert < history.size
     and history[revert].editor != history[target].editor
-    and not has_crossed(history, history[revert].editor, revert)
-    and not has_crossed(history, history[target].editor, revert)
+    and not is_settled(history, revert)
+}
+
+// Returns, for each revision, whether it may be counted as undoing other editors.
+pub fn find_settled(history: [Revision], restored: [Size?]) -> List<Bool> {
+  proved require lists_restored(history, restored)
+  claim result.size == history.size
+  claim every revert in 0..history.size { result[revert] == is_settled(history, revert) }
+
+  var settled = List.filled(history.size, false), works = Map<Str, Work>()
+  for at in 1..history.size {
+    invariant lists_work(history, works, at)
+    invariant every revert in 0..history.size {
+      settled[revert] == (revert < at and is_settled(history, revert))
+    }
+
+    if restored[at] == some(at - 1) { continue }
+    edit work = works.get_or_insert(history[at].editor, Work {})
+    work.add_change(history, at)
+
+    version = restored[at] else continue
+    work.close_circle(history, history[at].editor, version, at)
+    settled[at] = work.crossed_from is some(from) and from >= version
+
+    opener = history[version + 1].editor[..]
+    works[opener].close_circle(history, opener, version, at)
+  }
+
+  settled
 }
 
 // `gaps` is a running count, from the editor's first change up to this one.
-pub data Change { at: Size, gaps: Size }
+data Change { at: Size, gaps: Size }
 
-// An editor's changes, and the first of them that crossed someone else's work.
-pub data Work { changes: List<Change> = [], first_crossing: Size? = none }
+// An editor's changes so far, and the latest version from which a circle shows them crossing.
+data Work { changes: List<Change> = [], crossed_from: Size? = none }
 
-pub fn work_by_editor(history: [Revision], restored: [Size?]) -> Map<Str, Work> {
-  proved require lists_restored(history, restored)
-  claim lists_work(history, result, history.size)
-
-  var works = Map<Str, Work>()
-  for at in 1..history.size {
-    invariant lists_work(history, works, at)
-
-    if restored[at] == some(at - 1) { continue }
-    works.get_or_insert(history[at].editor, Work {}).add(history, restored, at)
-  }
-
-  works
-}
-
-fn Work.add(edit self, history: [Revision], restored: [Size?], at: Size) {
-  proved require lists_restored(history, restored) and 0 < at < history.size
-  proved require is_change_by(history, history[at].editor, at)
-  proved require is_work_of(history, history[at].editor, self, at)
-  claim is_work_of(history, history[at].editor, self, at + 1)
+fn Work.add_change(edit self, history: [Revision], at: Size) {
+  proved require 0 < at < history.size and is_change_by(history, history[at].editor, at)
+  proved require lists_changes(history, history[at].editor, @changes, at)
+  claim lists_changes(history, history[at].editor, @changes, at + 1)
 
   gaps = match @changes.last() {
     some(last) => last.gaps + count_gap(history, last.at, at - 1)
@@ -86,40 +105,28 @@ fn Work.add(edit self, history: [Revision], restored: [Size?], at: Size) {
   }
 
   @changes.push(Change { at, gaps })
-  prove lists_changes(history, history[at].editor, @changes, at + 1)
-  if @first_crossing is none and is_crossing(history, restored, @changes, at) {
-    @first_crossing = at
+}
+
+fn Work.close_circle(edit self, history: [Revision], editor: Str, version: Size, revert: Size) {
+  proved require version < revert < history.size
+  proved require lists_changes(history, editor, @changes, revert + 1)
+  claim @crossed_from
+    == if has_one_gap(history, editor, version, revert) {
+      some(max((old @crossed_from) else version, version))
+    } else {
+      old @crossed_from
+    }
+
+  (from, to) = (count_through(@changes, version), @changes.size)
+  proof changes_give_the_trail(history, editor, @changes, revert + 1, version, revert, from, to)
+  (first, last) = (@changes[from], @changes[to - 1])
+  if last.gaps - first.gaps + count_gap(history, last.at, first.at - 1) == 1 {
+    @crossed_from = max(@crossed_from else version, version)
   }
 }
 
 fn count_gap(history: [Revision], left: Int, found: Int) -> Size {
   if history[left].fingerprint == history[found].fingerprint { 0 } else { 1 }
-}
-
-fn is_crossing(history: [Revision], restored: [Size?], changes: [Change], revert: Size) -> Bool {
-  proved require lists_restored(history, restored)
-  claim every editor: Text {
-    every end in revert + 1..=history.size {
-      if lists_changes(history, editor, changes, end) { result == crosses(history, editor, revert) }
-    }
-  }
-
-  version = restored[revert] else return false
-  to = count_through(changes, revert)
-  from = count_through(changes[..to], version)
-  prove every editor: Text {
-    every end in revert + 1..=history.size {
-      if lists_changes(history, editor, changes, end) {
-        is_trail_of(trail(history, editor, version, revert), changes, from, to)
-      }
-    }
-  } by {
-    changes_give_the_trail(history, editor, changes, end, version, revert, from, to)
-  }
-
-  if from == to { return false }
-  (first, last) = (changes[from], changes[to - 1])
-  last.gaps - first.gaps + count_gap(history, last.at, first.at - 1) == 1
 }
 
 // Counts the changes up to and including `end`. Most circles are short, so it searches from the
@@ -136,61 +143,31 @@ fn count_through(changes: [Change], end: Size) -> Size {
   start + changes[start..].partition_point(change => change.at <= end)
 }
 
-// Returns whether `revert` may be held against the editor of `target`.
-pub fn is_settled(
-  history: [Revision],
-  restored: [Size?],
-  works: Map<Str, Work>,
-  revert: Size,
-  target: Size,
-) -> Bool {
-  proved require lists_restored(history, restored) and lists_work(history, works, history.size)
-  require target < revert
-  claim result == not is_tangled(history, revert, target)
-
-  (editor, other) = (history[revert].editor[..], history[target].editor[..])
-  editor == other
-    or is_known_to_cross(history, restored, works, editor, revert)
-    or is_known_to_cross(history, restored, works, other, revert)
-}
-
-fn is_known_to_cross(
-  history: [Revision],
-  restored: [Size?],
-  works: Map<Str, Work>,
-  editor: Str,
-  revert: Size,
-) -> Bool {
-  proved require lists_restored(history, restored) and lists_work(history, works, history.size)
-  require revert < history.size
-  claim result == has_crossed(history, editor, revert)
-
-  work = works.get(editor) else return false
-  (work.first_crossing is some(first) and first <= revert)
-    or is_crossing(history, restored, work.changes, revert)
-}
-
-pub spec fn lists_work(history: [Revision], works: Map<Str, Work>, end: Int) -> Bool {
+spec fn lists_work(history: [Revision], works: Map<Str, Work>, end: Int) -> Bool {
   every editor: Text {
     match works.get(editor) {
-      some(work) => is_work_of(history, editor, work, end)
-      none => every at in 0..end { not is_change_by(history, editor, at) }
+      some(work) => lists_changes(history, editor, work.changes, end)
+        and is_latest_crossing(history, editor, work.crossed_from, end)
+      none =>
+        lists_changes(history, editor, [], end) and is_latest_crossing(history, editor, none, end)
     }
   }
 }
 
-pub spec fn is_work_of(history: [Revision], editor: Str, work: Work, end: Int) -> Bool {
-  lists_changes(history, editor, work.changes, end)
-    and (if work.first_crossing is some(first) {
-      first < end and is_change_by(history, editor, first) and crosses(history, editor, first)
-    })
-    and every own in 0..(work.first_crossing else end) {
-      not (is_change_by(history, editor, own) and crosses(history, editor, own))
+// Of the circles that close before `end` and that `editor` crosses in, `latest` starts last.
+spec fn is_latest_crossing(history: [Revision], editor: Str, latest: Size?, end: Int) -> Bool {
+  (if latest is some(from) {
+    any to in 0..end { crosses(history, editor, from, to) }
+  })
+    and every to in 0..end {
+      every from in 0..to {
+        if crosses(history, editor, from, to) { latest is some(last) and last >= from }
+      }
     }
 }
 
 // `changes` has just the changes by `editor` before `end`, in order.
-pub spec fn lists_changes(history: [Revision], editor: Str, changes: [Change], end: Int) -> Bool {
+spec fn lists_changes(history: [Revision], editor: Str, changes: [Change], end: Int) -> Bool {
   (every change in changes { change.at < end and is_change_by(history, editor, change.at) })
     and (every at in 0..end {
       if is_change_by(history, editor, at) {
@@ -203,7 +180,7 @@ pub spec fn lists_changes(history: [Revision], editor: Str, changes: [Change], e
     }
 }
 
-pub spec fn are_in_order(changes: [Change]) -> Bool {
+spec fn are_in_order(changes: [Change]) -> Bool {
   every i in 0..changes.size {
     every j in 0..i { changes[j].at < changes[i].at }
   }
@@ -246,9 +223,7 @@ pub proof fn separate_work_never_crosses(
   require keeps_to_own_part(history, editor, texts, from, to)
 
   claim every revert in from..=to {
-    every version in from..revert {
-      not (restores(history, revert, version) and crosses(history, editor, revert))
-    }
+    every version in from..revert { not crosses(history, editor, version, revert) }
   }
 
   prove every revert in from..=to {
@@ -262,5 +237,17 @@ pub proof fn undoing_the_last_edit_crosses(history: [Revision], revert: Int) {
   require restores(history, revert, revert - 2),
     history[revert].editor != history[revert - 1].editor
 
-  claim crosses(history, history[revert].editor, revert)
+  claim crosses(history, history[revert].editor, revert - 2, revert)
+  claim crosses(history, history[revert - 1].editor, revert - 2, revert)
+}
+
+// The revert changes the page, and is its editor's only change since the version that it restores.
+pub proof fn an_ordinary_revert_is_settled(history: [Revision], revert: Int, version: Int) {
+  require restores(history, revert, version), version + 1 < revert
+  require every at in version + 1..revert { not is_change_by(history, history[revert].editor, at) }
+
+  claim is_settled(history, revert)
+
+  no_changes_leave_no_trail(history, history[revert].editor, version, revert - 1)
+  prove crosses(history, history[revert].editor, version, revert)
 }

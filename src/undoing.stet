@@ -6,7 +6,7 @@ import ./history { Revision }
 import ./lineage {
   Node, builds_on, find_restored, is_built_on, is_tree_of, restores, same_text, tree_of,
 }
-import ./tangles { is_settled, is_tangled }
+import ./tangles { find_settled, is_tangled }
 
 // A revision's text stays on the page while later ones build on it. The first that doesn't removes
 // it.
@@ -110,7 +110,7 @@ pub fn find_undoers(history: [Revision]) -> List<Size?> {
   restored = find_restored(history)
   tree = tree_of(history, restored)
   removers = find_removers(history, tree)
-  works = tangles.work_by_editor(history, restored)
+  settled = find_settled(history, restored)
 
   // An edit that added something is undone when that's wiped out.
   var undoers = List<Size?>.filled(history.size, none)
@@ -125,7 +125,7 @@ pub fn find_undoers(history: [Revision]) -> List<Size?> {
 
     revert = removers[target] else continue
     if not is_built_on(history, tree, target - 1, target)
-        and is_settled(history, restored, works, revert, target) {
+        and may_undo(history, settled, revert, target) {
       undoers[target] = revert
     }
   }
@@ -138,12 +138,16 @@ pub fn find_undoers(history: [Revision]) -> List<Size?> {
 
     version = restored[revert] else continue
     target = removers[version] else continue
-    if target < revert and is_settled(history, restored, works, revert, target) {
+    if target < revert and may_undo(history, settled, revert, target) {
       undoers[target] = min(undoers[target] else revert, revert)
     }
   }
 
   undoers
+}
+
+fn may_undo(history: [Revision], settled: [Bool], revert: Size, target: Size) -> Bool {
+  settled[revert] or history[revert].editor == history[target].editor
 }
 
 // `undoer` is the first revert to reverse `target`, leaving out texts put back from `end` on.
@@ -259,5 +263,7 @@ pub proof fn interleaved_rounds_stay_apart(history: [Revision], revert: Int, tar
   prove every later in 0..history.size {
     reverses(history, later, target)
       == if target % 2 == 1 { later == target + 1 } else { restores(history, later, target - 1) }
+  } by {
+    a_repeated_addition_is_no_tangle(history, later, target)
   }
 }

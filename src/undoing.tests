@@ -64,16 +64,18 @@ test "an edit that's wiped out stays with that revert when the text it took off 
 
 test "a revert isn't held against an editor who may just have withdrawn their own change" {
   expect undone("cy:a ann:b bo:c ann:d bo:a", first: 1) == "3<5"
+
+  // Di may have removed Ann's change, which leaves just Bo's own.
+  expect undone("cy:a ann:b bo:c di:d bo:a", first: 1) == "3<5"
 }
 
 test "a revert wipes out a mix of new edits that can't be read as separate changes" {
   expect undone("cy:a ann:b bo:c bo:d ann:a", first: 1) == "2<5 3<5 4<5"
-  expect undone("cy:a ann:b bo:c di:d bo:a", first: 1) == "2<5 3<5 4<5"
   expect undone("cy:a ann:b bo:c ann:d di:a", first: 1) == "2<5 3<5 4<5"
   expect undone("cy:a ann:b bo:c di:d bo:e ann:a", first: 1) == "2<6 3<6 4<6 5<6"
 }
 
-test "an editor who has plainly undone someone gets no benefit of the doubt" {
+test "a revert counts if its editor was plainly undone, or undid someone, since its version" {
   expect undone("cy:a ann:b bo:a ann:c bo:a ann:b", first: 1) == "2<3 3<6 4<5"
   expect undone("cy:a ann:b vandal:x bo:b ann:c bo:a", first: 1) == "2<6 3<4 5<6"
 }

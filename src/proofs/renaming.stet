@@ -28,21 +28,16 @@ proof fn same_trails(history: [Revision], renamed: [Revision], own: Int, version
   if version < end { same_trails(history, renamed, own, version, end - 1) }
 }
 
-proof fn same_crossings(history: [Revision], renamed: [Revision], own: Int, revert: Int) {
-  require is_renaming(history, renamed), 0 <= own < history.size, 0 <= revert
+proof fn same_crossings(history: [Revision], renamed: [Revision], own: Int) {
+  require is_renaming(history, renamed), 0 <= own < history.size
 
-  claim has_crossed(history, history[own].editor, revert)
-    == has_crossed(renamed, renamed[own].editor, revert)
-
-  prove every at in 0..=revert {
-    crosses(history, history[own].editor, at) == crosses(renamed, renamed[own].editor, at)
-  } by {
-    prove every version in 0..at {
-      trail(history, history[own].editor, version, at)
-        == trail(renamed, renamed[own].editor, version, at)
-    } by {
-      same_trails(history, renamed, own, version, at)
+  claim every to in 0..history.size {
+    every from in 0..to {
+      crosses(history, history[own].editor, from, to)
+        == crosses(renamed, renamed[own].editor, from, to)
     }
+  } by {
+    same_trails(history, renamed, own, from, to)
   }
 }
 
@@ -52,9 +47,8 @@ proof fn same_reversals(history: [Revision], renamed: [Revision], revert: Int, t
   claim reverses(history, revert, target) == reverses(renamed, revert, target)
 
   if 0 <= target < revert < history.size {
-    // A tangle goes by both editors' crossings.
-    same_crossings(history, renamed, revert, revert)
-    same_crossings(history, renamed, target, revert)
+    // A tangle goes by the crossings of the revert's editor.
+    same_crossings(history, renamed, revert)
     prove is_tangled(history, revert, target) == is_tangled(renamed, revert, target)
     prove every at in 0..history.size {
       every base in 0..history.size { builds_on(history, at, base) == builds_on(renamed, at, base) }

@@ -48,3 +48,12 @@ spec fn fits(summed: Trail?, texts: [SplitText], version: Int, end: Int) -> Bool
     none => texts[version].own == texts[end].own
   }
 }
+
+proof fn no_changes_leave_no_trail(history: [Revision], editor: Str, version: Int, end: Int) {
+  require every at in version + 1..=end { not is_change_by(history, editor, at) }
+  decreases end - version
+
+  claim trail(history, editor, version, end) is none
+
+  if version < end { no_changes_leave_no_trail(history, editor, version, end - 1) }
+}

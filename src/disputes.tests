@@ -161,3 +161,9 @@ test "an editor who tries a change between the rounds of a fight isn't drawn int
     .all(((editor, opponent)) => editor != "di" and opponent != "di")
   expect summarize(history) == Summary { score: 3, disputes: 1, revisions: 25 }
 }
+
+test "two editors who share the cleaning up aren't in a dispute with each other" {
+  history = history_of("cy:a ann:b" + " ann:c bo:b ed:a".repeat(3) + " ann:c ed:b bo:a".repeat(3))
+  expect find_disputes(history).map(found => "{found.first.editor} {found.second.editor}").sorted()
+    == ["ann bo", "ann ed"]
+}

@@ -79,3 +79,8 @@ test "a revert counts if its editor was plainly undone, or undid someone, since 
   expect undone("cy:a ann:b bo:a ann:c bo:a ann:b", first: 1) == "2<3 3<6 4<5"
   expect undone("cy:a ann:b vandal:x bo:b ann:c bo:a", first: 1) == "2<6 3<4 5<6"
 }
+
+test "taking off a later change doesn't put back the text under it" {
+  // Ann's c brought b back with it, so Bo only undid Ann, and not Ed.
+  expect undone("cy:a ann:b ann:c bo:b ed:a ann:c bo:b", first: 1) == "2<5 3<4 4<6 6<7"
+}

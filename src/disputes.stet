@@ -303,3 +303,16 @@ pub proof fn separate_changes_are_no_dispute(
 
   tangles.separate_work_never_crosses(history, editor, texts, 0, history.size - 1)
 }
+
+// Each of this editor's edits leaves a text that the page already built on, so it adds nothing.
+pub spec fn only_takes_changes_off(history: [Revision], editor: Str) -> Bool {
+  every at in 1..history.size {
+    if history[at].editor == editor { lineage.builds_on(history, at - 1, at) }
+  }
+}
+
+pub proof fn cleaners_never_undo_each_other(history: [Revision], one: Str, other: Str) {
+  require only_takes_changes_off(history, one), only_takes_changes_off(history, other)
+
+  claim every revert in 0..history.size { not is_conflict(history, revert, one, other) }
+}

@@ -167,3 +167,17 @@ test "two editors who share the cleaning up aren't in a dispute with each other"
   expect find_disputes(history).map(found => "{found.first.editor} {found.second.editor}").sorted()
     == ["ann bo", "ann ed"]
 }
+
+test "editors who only take changes off never undo each other, in any steps" (seed: u64) {
+  // The text n has the first n of Ann's changes.
+  var rng = random.new(seed), words = "cy:0 ann:1 ann:2 ann:3", on_page = 3
+  for _ in 0..rng.below(60) {
+    next = rng.below(4)
+    words += if next > on_page { " ann:{next}" } else { " cleaner{rng.below(3)}:{next}" }
+    on_page = next
+  }
+
+  for (editor, opponent), _ in find_conflicts(history_of(words)) {
+    expect editor == "ann" or opponent == "ann"
+  }
+}

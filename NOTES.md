@@ -31,7 +31,8 @@ SPEC.md is a brief, so each of these was decided here. The owner may want anothe
    change, if since the page last had the text that I leave, I've changed only my own part of it and
    nobody else has changed that part.
 2. Cleaning up after someone who never goes back past a change of mine never puts me in a dispute
-   with them.
+   with them. Nor am I in one with another cleaner, if we only go back to texts that the page builds
+   on.
 3. An edit of mine is counted as undone at most once, and only if a later revision went back past it.
 4. Editors who repeatedly undo each other are found, and a page that's only busy never outranks theirs.
 5. Revisions that arrive late or twice give the same results as revisions that arrive once, in order.

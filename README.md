@@ -9,7 +9,7 @@ the editors who keep undoing each other, and ranks the pages by that.
   **taken off** the page by the next revision that doesn't build on it.
 - A **revert** is a revision whose fingerprint the page has had before. It goes back to the latest
   such revision, and **undoes**:
-  - the edit that took that revision's text off, if one did
+  - the edit that took that revision's text off, if one did, unless the page already builds on it again
   - each edit that added a text, or put one back, which the revert takes off.
 - So it doesn't undo an edit that changed nothing, or that only withdrew or cleaned up a different
   change. An edit that's already counted as undone isn't counted again.
@@ -39,6 +39,8 @@ The limits:
 - A new text is taken to build on the one before it, even if it really replaced that one's change.
 - A revert undoes just one edit for the text that it puts back. If that text came off in several
   steps, the later steps aren't counted.
+- A partial cleanup that leaves a new text looks like any other edit, so whoever finishes the job
+  undoes it.
 
 NOTES.md has the open questions about these rules.
 
@@ -103,8 +105,11 @@ by other rules.
 Proved, for any history of a page:
 - The edits found to be undone are exactly those that the rules above name. None is undone twice,
   or by a revision that doesn't go back past it, and one that changed nothing is never undone.
-- Tangles apart, the edit after a restored version is undone by then, and a new edit is undone by
-  the first revert that goes back past it. An ordinary revert is never taken for a tangle.
+- Tangles apart, a new edit is undone by the first revert that goes back past it. The edit after a
+  restored version is undone by then too, unless it took off a text that was already back under a
+  later one. An ordinary revert is never taken for a tangle.
+- Two editors who only go back to texts that the page builds on are never counted as undoing each
+  other.
 - A revert is never counted against anyone else if, since the version that it restores, its editor
   has changed only their own part of the page, and nobody else has changed that part. So an editor
   who always keeps to such a part is in no dispute, whatever others do to the rest of the page.

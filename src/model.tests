@@ -69,6 +69,7 @@ pub fn undoers(history: [Revision]) -> List<Int?> {
         and not on_page[revert].has(own)
       took_it_off = on_page[restored..between].all(changes => changes.has(put_back))
         and not on_page[between].has(put_back)
+        and not on_page[revert - 1].has(put_back)
       if undone_by[between] is none and (is_wiped_out or took_it_off) {
         undone_by[between] = revert
       }

@@ -22,9 +22,10 @@ pub spec fn wipes_out(history: [Revision], revert: Int, target: Int) -> Bool {
   removes(history, revert, target) and target > 0 and not builds_on(history, target - 1, target)
 }
 
-// `revert` has the text that `target` was the last to remove.
+// `revert` restores a version that `target` removed. If the page already builds on that text again,
+// then it's already back, and `revert` only takes off what's on top.
 pub spec fn puts_back(history: [Revision], revert: Int, target: Int) -> Bool {
-  target < revert and any version in 0..target {
+  target < revert and not builds_on(history, revert - 1, revert) and any version in 0..target {
     restores(history, revert, version) and removes(history, target, version)
   }
 }
@@ -138,7 +139,9 @@ pub fn find_undoers(history: [Revision]) -> List<Size?> {
 
     version = restored[revert] else continue
     target = removers[version] else continue
-    if target < revert and may_undo(history, settled, revert, target) {
+    if target < revert
+        and not is_built_on(history, tree, revert - 1, revert)
+        and may_undo(history, settled, revert, target) {
       undoers[target] = min(undoers[target] else revert, revert)
     }
   }
@@ -199,7 +202,6 @@ pub proof fn an_undoer_goes_back_past_the_edit(history: [Revision], revert: Int,
   }
 }
 
-// The claims below are put in terms of fingerprints, so they don't rest on what "builds on" means.
 pub proof fn the_edit_after_a_restored_version_is_undone(
   history: [Revision],
   revert: Int,
@@ -207,6 +209,9 @@ pub proof fn the_edit_after_a_restored_version_is_undone(
 ) {
   require restores(history, revert, version), version + 1 < revert
   require every sooner in 0..=revert { not is_tangled(history, sooner, version + 1) }
+
+  // This leaves out an edit that took the text off, if a later text has brought it back already.
+  require builds_on(history, version + 1, version) or not builds_on(history, revert - 1, revert)
 
   claim any undoer in 0..=revert { undoes(history, undoer, version + 1) }
 
@@ -224,7 +229,8 @@ pub proof fn the_edit_after_a_restored_version_is_undone(
   }
 }
 
-// `revert` is the first to bring back a text that's older than the new edit `target`.
+// The claims below are put in terms of fingerprints, so they don't rest on what "builds on" means.
+// Here `revert` is the first to bring back a text that's older than the new edit `target`.
 pub proof fn going_back_past_a_new_edit_undoes_it(history: [Revision], revert: Int, target: Int) {
   require 0 <= target < revert < history.size, not is_tangled(history, revert, target)
   require lineage.origin(history, revert) < target

@@ -1,4 +1,4 @@
-// Runs the built server on real sockets and files, with the largest page that it allows.
+// Runs the built server on real sockets and files, with the largest pages that it allows.
 import exec
 import json { Json }
 import settings
@@ -92,13 +92,42 @@ fn check_longest_war(admin: web.Client) {
   }
 }
 
+// A dispute takes five revisions, and JSON takes six bytes for a control character. So this page
+// has the longest report, at about 130 MB.
+const dispute_revisions = 5
+
+fn brawl_entry(sequence: Int) -> Entry {
+  editor = "{sequence / dispute_revisions}-{sequence % 2}".pad_start(max_text_size, '\u{1}')
+  Entry { ..war_entry(sequence), editor }
+}
+
+fn post_largest_brawl(feed: web.Client) {
+  count = 2_000  // Many more wouldn't fit in a request's body.
+  for first in 0..max_page_revisions by count {
+    history = History {
+      page: "Brawl",
+      revisions: List.filled_by(count, i => brawl_entry(first + i)),
+    }
+
+    _ = feed.post_json<Receipt>("/histories", json.encode(history))
+  }
+}
+
+fn check_largest_brawl(admin: web.Client) {
+  reply = admin.request("/disputes?page=Brawl", web.Request { max_body: 200 << 20 })
+
+  // The first pair is a revert short, since its texts are new.
+  expected = List.filled(max_page_revisions / dispute_revisions - 1, Dispute { rounds: 2 })
+  if json.decode<Disputes>(reply.body).disputes != expected {
+    panic("the brawl's disputes are wrong")
+  }
+}
+
 fn main() {
   url = settings.url("URL") else panic("URL isn't set")
   var server = start()
-  post_longest_war(web.Client {
-    site: web.site(url),
-    auth: web.bearer_from_secret(feed_token, url),
-  })
+  feed = web.Client { site: web.site(url), auth: web.bearer_from_secret(feed_token, url) }
+  post_longest_war(feed)
 
   // What was acknowledged is really on the disk.
   _ = exec.stop(server, :kill, 0s)
@@ -112,6 +141,9 @@ fn main() {
 
   admin.auth = web.bearer_from_secret(session.token, url)
   check_longest_war(admin)
+
+  post_largest_brawl(feed)
+  check_largest_brawl(admin)
 
   if exec.stop(server, :term, 10s) is not :exited(0) { panic("the server didn't stop cleanly") }
 }

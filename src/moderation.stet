@@ -1,7 +1,7 @@
 // What only moderators see: who is on each side of a dispute, and the revisions that show it.
 import error
 import json { Json }
-import server/http { Request, Staff }
+import server/http { Request, Response, Staff }
 import server/verbs { Verbs }
 import ./evidence { DisputeReport, RevisionReport, describes_revision }
 import ./history { NumberedHistory, Sequence, Title }
@@ -18,10 +18,11 @@ data OfPage is http.Query { page: Title }
 
 data Disputes is Json { page: Text, disputes: List<DisputeReport> }
 
-fn list_disputes(moderator: Staff<Text>, request: Request, wanted: OfPage) -> Disputes {
+// The reply can be very large, so it's encoded inside the read, which lets other requests run.
+fn list_disputes(moderator: Staff<Text>, request: Request, wanted: OfPage) -> Response {
   database.read(request, state => {
-    history = error.found(state.numbered_history(wanted.page, moderator))
-    Disputes { page: wanted.page, disputes: evidence.report_disputes(history) }
+    disputes = evidence.report_disputes(error.found(state.numbered_history(wanted.page, moderator)))
+    http.json_of(200, Disputes { page: wanted.page, disputes })
   })
 }
 

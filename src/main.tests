@@ -268,6 +268,22 @@ test "a member sees disputes only while an admin has them as a moderator" with s
   })
 }
 
+test "if the admin leaves, their name gives no rights, and a new name adds another admin"
+    with scenarios {
+  with_server(() => {
+    expect log_in("boss").delete("/me").status() == 204
+    stranger = sign_up("boss")
+    scenarios.kill()
+    start([])
+    expect stranger.get("/disputes?page=Tea").status() == 403
+
+    scenarios.kill()
+    start(["ADMIN_NAME=chief", "ADMIN_PASSWORD=chief password"])
+    _ = sign_up("pat")
+    expect log_in("chief").put("/moderators/pat", "").status() == 204
+  })
+}
+
 test "not even an admin can post a revision" with scenarios {
   with_server(() => {
     expect log_in("boss").post("/revisions", revision_json("Tea", 1, "ann", "a")).status() == 401

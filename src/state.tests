@@ -87,11 +87,11 @@ test "a page's history is in numeric order, and has nothing from a page with a s
   }
 }
 
-// Saves more wrong scores than one change corrects, as a release with other rules might have.
-fn save_wrong_scores() {
+// Saves wrong scores, as a release with other rules might have.
+fn save_wrong_scores(pages: Int) {
   database.change(rules.no_caller(), (state, tx) => {
     tx.skip_proof()
-    for number in 0..1_001 {
+    for number in 0..pages {
       state.revisions.put(("Page {number}", 1), by_ann)
       state.summaries.put("Page {number}", Summary { score: 2, disputes: 1, revisions: 1 })
     }
@@ -101,9 +101,23 @@ fn save_wrong_scores() {
 test "every wrong score is corrected, even if that takes several changes"
     with Fs, Disk, FileInfo, FileControl = FakeDisk.new(), Env = FakeEnv.new() {
   with saved_state.Store = database.open() {
-    save_wrong_scores()
+    save_wrong_scores(1_001)
     correct_stored_scores()
     expect database.state().summaries.all().values()
       == List.filled(1_001, Summary { score: 0, disputes: 0, revisions: 1 })
+  }
+}
+
+test "on a full disk, a correction may use the store's reserve"
+    with Fs, Disk, FileInfo, FileControl = FakeDisk.new(), Env = FakeEnv.new() {
+  with saved_state.Store = database.open() {
+    save_wrong_scores(1)
+    database.close()
+  }
+
+  Disk.free_bytes = 0
+  with saved_state.Store = database.open() {
+    correct_stored_scores()
+    expect database.state().misscored_pages().is_empty()
   }
 }

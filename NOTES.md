@@ -6,7 +6,13 @@ SPEC.md is a brief, so each of these was decided here. The owner may want anothe
 - **May a withdrawal count if its editor has also just undone someone, or been undone?** Today it
   may, though SPEC.md says "never", since a real revert can have the same fingerprints. Going by
   each revert's own circle alone would make that rarer, but would drop most rounds of an editor who
-  switches between wordings. README.md has the rule, under "Tangled histories".
+  switches between wordings. It matters most where two fights are on the page together. README.md
+  has an example, under "Tangled histories".
+- **Does finishing someone's partial cleanup undo it?** Yes, if theirs left a new text, so two
+  cleaners can end up in a dispute. Fingerprints can't tell that from a revert of two people's edits.
+  The alternative is to hold a revert only against the first edit that it wipes out.
+- **May the only admin remove their account?** They may. Nobody can then appoint or dismiss a
+  moderator until a start with a new `ADMIN_NAME`. The alternative is to refuse.
 - **May a feed learn who made a revision?** Only by guessing it. A repeat gets 200 and a
   contradiction 409, so a feed that knows a revision's number and fingerprint can try aliases until
   one fits, even if another feed posted it. Give a token only to a feed that may know the aliases.

@@ -35,12 +35,18 @@ The limits:
   missed, and two who both keep switching between wordings lose some rounds.
 - An editor who withdraws their own change may still be counted as undoing someone else, if they
   crossed anyone's work since the page last had the text that they leave. So two fights that are on
-  the page together can show a dispute between editors of different pairs.
+  the page together can show a dispute between editors of different pairs. Here Ann and Bo fight
+  over x, and Di and Ed over y, but the one dispute is between Ann and Ed:
+
+      cy:a ann:ax di:axy bo:ay ed:a ann:ax di:axy bo:ay ed:a ann:ax
+
 - A new text is taken to build on the one before it, even if it really replaced that one's change.
 - A revert undoes just one edit for the text that it puts back. If that text came off in several
   steps, the later steps aren't counted.
 - A partial cleanup that leaves a new text looks like any other edit, so whoever finishes the job
-  undoes it.
+  undoes it. Two cleaners who each finish the other's job twice are in a dispute.
+- An edit that's partly withdrawn is already undone. So after `cy:a ann:b`, Bo undoes Ann just once,
+  however often `ann:c ann:b bo:a` is repeated.
 
 NOTES.md has the open questions about these rules.
 
@@ -50,7 +56,8 @@ Build it with `stet build`, and start it:
     FEED_TOKENS=wiki:[REDACTED] ADMIN_NAME=boss ADMIN_PASSWORD='a long password' tmp/main
 
 `FEED_TOKENS` is a comma-separated list of `name:token` pairs. The admin is added at the first
-start. `HOST`, `PORT` and `DATA` default to 127.0.0.1, 8080 and the folder data/.
+start. If they remove their account or lose their password, start with a new `ADMIN_NAME` to add
+another. `HOST`, `PORT` and `DATA` default to 127.0.0.1, 8080 and the folder data/.
 
 Post a short edit war, and look at it:
 
@@ -97,6 +104,10 @@ Revisions are kept in memory as well as on disk. Each post scores its page afres
 25 ms for a full page, or 150 ms with the longest aliases and fingerprints, so load old revisions
 through `/histories`. A full page that's tangled throughout takes about 150 ms, or 450 ms with the
 longest fields.
+
+A full page with the longest fields takes about 120 MB, and scoring or reading it takes at least as
+much again. Past three quarters of the memory limit (`STET_MEMORY`, or the machine's), posts and
+moderators' reads of long pages get 503 or 507, and the rankings still work.
 
 Each start scores every page before it serves, and corrects any score that an earlier release saved
 by other rules.
@@ -168,4 +179,4 @@ Only tested:
 - Who may use each route, and that no other reply to a stranger, a reader or a feed depends on an
   alias. The exception is that a feed which guesses a whole revision is told that it's a repeat.
   Nothing checks how long a reply takes.
-- That a full page can be posted and read within the server's limits.
+- That a full page can be posted and read within the server's limits, with one dispute or 40,000.

@@ -212,7 +212,7 @@ pub fn summarize(history: [Revision]) -> Summary {
 }
 
 // This goes by the program's own reading of who undid whom, which can be wrong about an editor
-// whose own changes are being undone by others. See "Tangled histories" in README.md.
+// who has just crossed someone's work. See "Tangled histories" in README.md.
 pub proof fn undoing_only_your_own_edits_is_no_dispute(
   history: [Revision],
   editor: Str,

@@ -28,7 +28,7 @@ SummaryIndexes is store.Indexes<Text, Summary> {
 
 pub const database = saved_state.Database<State>.new()
 
-// Other writers wait while a page is scored, and this keeps that wait well within a change's limit.
+// Other writers wait while a page is scored, and this keeps that wait within a change's limit.
 const max_page_revisions = 200_000
 
 // A `contradiction` has the sequence number under which the page already has a different revision.

@@ -249,5 +249,4 @@ pub proof fn an_ordinary_revert_is_settled(history: [Revision], revert: Int, ver
   claim is_settled(history, revert)
 
   no_changes_leave_no_trail(history, history[revert].editor, version, revert - 1)
-  prove crosses(history, history[revert].editor, version, revert)
 }

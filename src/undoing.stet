@@ -260,8 +260,6 @@ pub proof fn interleaved_rounds_stay_apart(history: [Revision], revert: Int, tar
     every base in 0..history.size {
       builds_on(history, at, base) == (base % 2 == 0 or same_text(history, at, base))
     }
-  } by {
-    a_round_builds_on_the_first_text(history, at, base)
   }
 
   removal = target + target % 2

@@ -17,13 +17,6 @@ proof fn newer_texts_build_on(history: [Revision], base: Int, end: Int) {
   if base < end - 1 { newer_texts_build_on(history, base, end - 1) }
 }
 
-proof fn a_round_builds_on_the_first_text(history: [Revision], at: Int, base: Int) {
-  require every each in 0..history.size { same_text(history, 0, each) == (each % 2 == 0) }
-  require 0 <= at < history.size, 0 <= base < history.size
-
-  claim builds_on(history, at, base) == (base % 2 == 0 or same_text(history, at, base))
-}
-
 // An editor who adds a change again has either made no edit since its last removal, or has taken
 // part in a round since then.
 proof fn a_repeated_addition_is_no_tangle(history: [Revision], revert: Int, removal: Int) {

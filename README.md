@@ -9,7 +9,8 @@ the editors who keep undoing each other, and ranks the pages by that.
   **taken off** the page by the next revision that doesn't build on it.
 - A **revert** is a revision whose fingerprint the page has had before. It goes back to the latest
   such revision, and **undoes**:
-  - the edit that took that revision's text off, if one did, unless the page already builds on it again
+  - the edit that took that revision's text off, if one did, unless the page already builds on it
+    again
   - each edit that added a text, or put one back, which the revert takes off.
 - So it doesn't undo an edit that changed nothing, or that only withdrew or cleaned up a different
   change. An edit that's already counted as undone isn't counted again.
@@ -179,4 +180,5 @@ Only tested:
 - Who may use each route, and that no other reply to a stranger, a reader or a feed depends on an
   alias. The exception is that a feed which guesses a whole revision is told that it's a repeat.
   Nothing checks how long a reply takes.
-- That a full page can be posted and read within the server's limits, with one dispute or 40,000.
+- That a full page can be posted and read within the server's limits, with one dispute or about
+  40,000.

@@ -49,8 +49,6 @@ The limits:
 - An edit that's partly withdrawn is already undone. So after `cy:a ann:b`, Bo undoes Ann just once,
   however often `ann:c ann:b bo:a` is repeated.
 
-NOTES.md has the open questions about these rules.
-
 ## Running it
 Build it with `stet build`, and start it:
 

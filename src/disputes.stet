@@ -229,6 +229,19 @@ pub proof fn undoing_only_your_own_edits_is_no_dispute(
   claim not are_in_dispute(history, editor, other) and not are_in_dispute(history, other, editor)
 }
 
+// This goes by the same reading.
+pub proof fn one_way_cleanup_is_no_dispute(history: [Revision], cleaner: Str, other: Str) {
+  require every revert in 0..history.size {
+    every target in 0..revert {
+      if history[revert].editor == other and undoes(history, revert, target) {
+        history[target].editor != cleaner
+      }
+    }
+  }
+
+  claim not are_in_dispute(history, cleaner, other) and not are_in_dispute(history, other, cleaner)
+}
+
 // `editor` has brought back a text that was last on the page before some change by `other`.
 pub spec fn goes_back_past(history: [Revision], editor: Str, other: Str) -> Bool {
   any revert in 0..history.size {

@@ -21,6 +21,12 @@ test "one-way cleanup isn't a dispute" {
   expect score("ann:a vandal:x ann:a vandal:y ann:a vandal:z ann:a") == 0
 }
 
+test "cleaning up after someone who only undoes other people isn't a dispute with them" {
+  history = history_of("cy:a" + " ann:b bo:a".repeat(3) + " ann:x di:a ann:y di:a ann:z di:a")
+  expect find_disputes(history).map(found => "{found.first.editor} {found.second.editor}")
+    == ["ann bo"]
+}
+
 test "a dispute starts when each side has undone the other twice" {
   expect score("cy:a ann:b bo:a ann:b") == 0
   expect score("cy:a ann:b bo:a ann:b bo:a") == 0

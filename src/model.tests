@@ -1,6 +1,7 @@
 // A slow, plain account of the rules, written from their wording. It shares no code with the
 // service.
 import ./history { Revision }
+import ./verdicts { Decision, Standing, Verdict }
 
 // Returns the changes that are in each revision's text, each named by the text that it first made.
 fn contents(history: [Revision]) -> List<Set<Text>> {
@@ -79,7 +80,7 @@ pub fn undoers(history: [Revision]) -> List<Int?> {
   undone_by
 }
 
-fn times_reverted(history: [Revision], editor: Str, opponent: Str) -> Int {
+fn reverts_of(history: [Revision], editor: Str, opponent: Str) -> List<Int> {
   var reverts = List<Int>()
   for target, undoer in undoers(history) {
     if undoer is some(revert)
@@ -89,7 +90,7 @@ fn times_reverted(history: [Revision], editor: Str, opponent: Str) -> Int {
     }
   }
 
-  reverts.size
+  reverts
 }
 
 // Returns the rounds of each dispute.
@@ -98,10 +99,42 @@ pub fn rounds(history: [Revision]) -> List<Int> {
   var found = List<Int>()
   for at, one in editors {
     for other in editors[..at] {
-      both = min(times_reverted(history, one, other), times_reverted(history, other, one))
+      both = min(reverts_of(history, one, other).size, reverts_of(history, other, one).size)
       if both >= 2 { found.push(both) }
     }
   }
 
   found
+}
+
+// Replays the rulings for one pair of editors.
+pub fn standing(
+  history: [Revision],
+  sequences: [Int],
+  decisions: [Decision],
+  one: Str,
+  other: Str,
+) -> Standing {
+  var ruling: Int? = none, verdict = Verdict.reopened
+  for at, decision in decisions {
+    applies = match (decision.editors, verdict, decision.verdict) {
+      (some(pair), _, _) => [one, other].has(pair.first) and [one, other].has(pair.second)
+      (none, :settled(so_far), :settled(through)) => so_far < through
+      (none, _, _) => verdict is not :ignored
+    }
+
+    if applies {
+      ruling = at + 1
+      verdict = decision.verdict
+    }
+  }
+
+  (ones, others) = (reverts_of(history, one, other), reverts_of(history, other, one))
+  if ones.size < 2 or others.size < 2 or verdict is :ignored { return Standing { open: 0, ruling } }
+  last_closed = if verdict is :settled(through) { through } else { -1 }
+  open = min(
+    ones.filter(revert => sequences[revert] > last_closed).size,
+    others.filter(revert => sequences[revert] > last_closed).size,
+  )
+  Standing { open, ruling }
 }

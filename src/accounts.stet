@@ -1,5 +1,5 @@
-// Signing up, logging in and leaving, and who is a moderator. Nothing but their account is stored
-// about a member.
+// Signing up, logging in and leaving, and who is a moderator. Nothing is stored about a member but
+// their account and their rulings, which outlast it.
 import error
 import server/account
 import server/http { Anyone, NoLimit, Request, Response, SignedIn, Staff }

@@ -14,6 +14,7 @@ import ./feed
 import ./moderation
 import ./rankings
 import ./renaming  // so that a release proves it
+import ./rulings
 import ./state { database }
 
 fn add_routes(edit router: http.Router<Text>) {
@@ -21,6 +22,7 @@ fn add_routes(edit router: http.Router<Text>) {
   feed.add_routes(edit router)
   moderation.add_routes(edit router)
   rankings.add_routes(edit router)
+  rulings.add_routes(edit router)
   router.health("/healthz", () => true)
 }
 

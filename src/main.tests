@@ -355,6 +355,96 @@ test "whatever fails, a history is saved with its score or not at all" with scen
   })
 }
 
+// Posts a history in one request, and numbers its revisions from `first` up.
+fn post_from(page: Str, first: Int, words: Str) {
+  sequences = List.filled_by(words.words().count(), at => first + at)
+  expect post_history(page, sequences, words).status() == 201
+}
+
+fn war_of(turns: Int) -> Text { "cy:a" + " ann:b bo:a".repeat(turns) }
+
+// `editors` is words, and "" leaves them out.
+fn rule(
+  moderator: TestClient,
+  page: Str,
+  editors: Str,
+  verdict: Str,
+  through: Int? = none,
+) -> Reply {
+  var body = json.object().put("page", page).put("verdict", verdict)
+  if not editors.is_empty() {
+    body = body.put("editors", editors.words().map(word => "{word}"))
+  }
+
+  if through is some(sequence) { body = body.put("through", sequence) }
+  moderator.post("/rulings", body.finish())
+}
+
+fn is_ruling(reply: Reply, status: Int, number: Int) -> Bool {
+  reply.status() == status and reply.body == json.object().put("number", number).finish()
+}
+
+fn is_conflict(reply: Reply, code: Str) -> Bool {
+  reply.status() == 409 and reply.text_at("error") == code
+}
+
+const warned_both =
+  `{"page":"Tea","editors":["bo","ann"],"verdict":"settled","through":9,"note":"Warned both"}`
+
+test "a ruling is a repeat only of the page's latest, with the same note and account"
+    with scenarios {
+  with_server(() => {
+    mia = new_moderator("mia")
+    for page in ["Tea", "Te"] { post_from(page, 1, war_of(4)) }
+    expect is_ruling(mia.post("/rulings", warned_both), 201, 1)
+    expect is_ruling(rule(mia, "Tea", "bo ann", "settled", 9), 201, 2)
+    expect is_ruling(rule(mia, "Te", "bo ann", "settled", 9), 201, 1)
+
+    power_loss()
+    start([])
+    scenarios.wait(5s)
+    expect is_ruling(rule(log_in("mia"), "Tea", "ann bo", "settled", 9), 200, 2)
+    expect is_ruling(mia.post("/rulings", warned_both), 201, 3)
+
+    expect mia.delete("/me").status() == 204
+    expect is_ruling(new_moderator("mia").post("/rulings", warned_both), 201, 4)
+    expect is_ruling(log_in("boss").post("/rulings", warned_both), 201, 5)
+  })
+}
+
+test "a ruling is refused for its form, then its page, its dispute and its revision"
+    with scenarios {
+  with_server(() => {
+    mia = new_moderator("mia")
+    post_from("Tea", 1, war_of(4))
+    post_from("Calm", 1, "ann:a bo:b ann:a")
+    for page in ["Tea", "Unknown"] {
+      expect rule(mia, page, "ann bo", "settled").status() == 400
+      expect rule(mia, page, "ann bo", "settled", -1).status() == 400
+      expect rule(mia, page, "ann bo", "closed").status() == 400
+      for verdict in ["ignored", "reopened"] {
+        expect rule(mia, page, "ann bo", verdict, 9).status() == 400
+        expect rule(mia, page, "", verdict).status() == 400
+      }
+
+      for editors in [" ", "ann", "ann ann", "ann bo cy", "ann {"b".repeat(257)}"] {
+        expect rule(mia, page, editors, "settled", 9).status() == 400
+      }
+    }
+
+    expect rule(mia, "Unknown", "ann cy", "settled", 99).status() == 404
+    expect is_conflict(rule(mia, "Tea", "ann cy", "settled", 99), "no_dispute")
+    expect is_conflict(rule(mia, "Calm", "", "settled", 99), "no_dispute")
+    for editors in ["ann bo", ""] {
+      expect is_conflict(rule(mia, "Tea", editors, "settled", 10), "unknown_revision")
+    }
+
+    longest = "é".repeat(500)
+    expect mia.post("/rulings", warned_both.replace("Warned both", longest + "!")).status() == 400
+    expect is_ruling(mia.post("/rulings", warned_both.replace("Warned both", longest)), 201, 1)
+  })
+}
+
 // These two follow `next` to the end, a few items at a time.
 fn read_rankings(reader: TestClient, limit: Int) -> List<RankedPage> {
   var pages = List<RankedPage>(), from = ""
@@ -527,6 +617,7 @@ fn post_secret_war(edit worlds: two_worlds.Worlds, outsiders: [TestClient]) {
     () => post_history("Tea", [1, 2, 3, 4, 5, 6], renamed),
   )
 
+  for outsider in outsiders { _ = rule(outsider, "Tea", "ann bo", "ignored") }
   worlds.also_get(["/disputes?page=Tea", "/revisions?page=Tea"])
 }
 
@@ -568,6 +659,12 @@ fn set_up_customer(name: Str) -> Customer {
   (admin, moderator, reader) = (log_in("boss"), new_moderator("{name}-mod"), sign_up(name))
   post_in_order(name, short_war)
   expect post_history(name, [70, 80], "bo:a ann:b").status() == 201
+  for verdict in ["ignored", "reopened"] {
+    expect rule(moderator, name, "ann bo", verdict).status() == 201
+  }
+
+  settlement = warned_both.replace("9", "40").replace("Tea", name)
+  expect moderator.post("/rulings", settlement).status() == 201
   for path in ["/disputes", "/revisions"] {
     expect moderator.get("{path}?page={name}").status() == 200
   }
@@ -579,7 +676,7 @@ fn set_up_customer(name: Str) -> Customer {
     people: [admin, moderator, reader, the_feed()],
     refused: [
       (moderator, "/moderators/*"),
-      (moderator, "POST /* except /join /login /logout"),
+      (moderator, "POST /* except /join /login /logout /rulings"),
       (reader, "/* except /rankings /join /login /logout /me /healthz"),
       (the_feed(), "GET PUT DELETE /* except /healthz"),
     ],

@@ -1,13 +1,14 @@
 // The stored data, and the rules that every change to it follows.
-part pages, scores, delivery, privacy, proofs/state
+part pages, scores, ruling_log, delivery, privacy, proofs/state
 
 import server/http { Staff }
 import server/rules
 import server/saved_state { Tx }
 import server/store
-import ./disputes { Summary, summarize }
+import ./disputes { Summary, find_disputes, summarize }
 import ./history { NumberedHistory, Revision, Sequence, Title }
 import ./rankings { Wanted, rankings_reply }
+import ./verdicts { Ruling }
 
 pub type State {
   // The keys keep each page's revisions in sequence, whatever order they arrived in.
@@ -16,6 +17,9 @@ pub type State {
   // Each of these is worked out afresh from its page's whole history, so a late revision needs no
   // special handling.
   summaries: store.Table<Text, Summary, store.InMemory, SummaryIndexes> = store.Table(),
+
+  // Each page's rulings are numbered from 1.
+  rulings: store.Table<(Text, Int), Ruling> = store.Table(),
 }
 
 pub State is store.Tables
@@ -136,11 +140,20 @@ pub State is saved_state.Stored {
 
   fn rules(before: State, after: State, edit tx: Tx) {
     // A new table won't compile until it's listed here.
-    State { revisions, summaries } = after
+    State { revisions, summaries, rulings } = after
 
     is_only_added_to = revisions.all_old_rows(before.revisions, _ => false)
     kept_revisions = tx.keeps_rule("a revision is never changed or removed", is_only_added_to)
     proved require kept_revisions
+
+    is_only_appended_to = rulings.all_changes(
+      before.rulings,
+      ((page, number), earlier, _) => earlier is none
+        and before.rulings.count_under(page) < number <= rulings.count_under(page),
+    )
+    kept_rulings =
+      tx.keeps_rule("a page's rulings are only added to, in order", is_only_appended_to)
+    proved require kept_rulings
 
     // Checking a score would double the time that a post takes, so this rule is only proved.
     if not tx.skips_proof {

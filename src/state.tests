@@ -1,7 +1,8 @@
 import random
 import system { FakeDisk, FakeEnv }
 import ./model
-import ./samples { random_history }
+import ./samples { history_of, random_history }
+import ./verdicts { Decision }
 
 const by_ann = Revision { editor: "ann", fingerprint: "a" }
 
@@ -10,6 +11,10 @@ const by_ann = Revision { editor: "ann", fingerprint: "a" }
 fn broken_rule(change: fn(edit State)) -> Text? {
   var before = State {}
   _ = before.record("Tea", [(1, by_ann)])
+  broken_rule_from(before, change)
+}
+
+fn broken_rule_from(before: State, change: fn(edit State)) -> Text? {
   var after = copy before, tx = saved_state.fake_tx("wiki", Moment.epoch())
   change(edit after)
   saved_state.run_rules(before, after, edit tx)
@@ -32,6 +37,46 @@ test "a page's summary counts all of its revisions" {
   expect broken_rule(state => state.summaries.put("Tea", of_two)) == rule
   expect broken_rule(state => state.summaries.put("Coffee", of_two)) == rule
   expect broken_rule(state => state.summaries.remove("Tea")) == rule
+}
+
+fn ruling_of(decision: Decision) -> Ruling {
+  Ruling { decision, note: none, member_id: "1", by: "mia", at: Moment.epoch() }
+}
+
+fn settlement(through: Sequence) -> Ruling {
+  ruling_of(Decision { editors: none, verdict: :settled(through) })
+}
+
+// Tea has a dispute of two rounds, in revisions 0 to 5.
+fn state_with_war() -> State {
+  var state = State {}
+  for at, revision in history_of("cy:a ann:b bo:a ann:b bo:a ann:b") {
+    _ = state.record("Tea", [(at, revision)])
+  }
+
+  state
+}
+
+test "a page's rulings are only added to, in order" {
+  var before = state_with_war()
+  _ = before.add_ruling("Tea", settlement(1))
+  rule: Text? = "a page's rulings are only added to, in order"
+  expect broken_rule_from(before, state => { _ = state.add_ruling("Tea", settlement(2)) }) is none
+  expect broken_rule_from(before, state => state.rulings.remove(("Tea", 1))) == rule
+  for number in [0, 1, 3] {
+    expect broken_rule_from(before, state => state.rulings.put(("Tea", number), settlement(2)))
+      == rule
+  }
+}
+
+test "a page holds 10,000 rulings, and then still takes a repeat or a revision" {
+  var state = state_with_war()
+  for number in 1..10_000 { state.rulings.put(("Tea", number), settlement(1)) }
+  expect state.add_ruling("Tea", settlement(2)) == :added(10_000)
+  expect state.add_ruling("Tea", settlement(3)) fails :rulings_full
+  expect state.add_ruling("Tea", settlement(99)) fails :unknown_revision
+  expect state.add_ruling("Tea", settlement(2)) == :repeated(10_000)
+  expect state.record("Tea", [(6, by_ann)]) == 1
 }
 
 test "a summary is corrected whichever part of it is wrong" {

@@ -1,0 +1,30 @@
+// Keeps each page's rulings, in the order that they were made.
+part of state
+
+// Every post to a page goes through all of its rulings, and this keeps that within a change's
+// limit.
+const max_page_rulings = 10_000
+
+pub type RulingRefusal = unknown_page | no_dispute | unknown_revision | rulings_full
+
+// Each has the ruling's number.
+pub type Filed = added(Int) | repeated(Int)
+
+pub fn State.add_ruling(edit self, page: Title, ruling: Ruling) -> Filed {
+  latest = @rulings.count_under(page)
+  if @rulings.get((page, latest)) is some(known) and ruling.repeats(known) {
+    return :repeated(latest)
+  }
+
+  history = @history(page)
+  if history.is_empty() { fail RulingRefusal.unknown_page }
+  disputes = find_disputes(history)
+  if not disputes.any(dispute => ruling.decision.covers(dispute)) { fail RulingRefusal.no_dispute }
+  if ruling.decision.verdict is :settled(through) and not @revisions.has((page, through)) {
+    fail RulingRefusal.unknown_revision
+  }
+
+  if latest >= max_page_rulings { fail RulingRefusal.rulings_full }
+  @rulings.insert((page, latest + 1), ruling)
+  :added(latest + 1)
+}

@@ -445,6 +445,53 @@ test "a ruling is refused for its form, then its page, its dispute and its revis
   })
 }
 
+test "a page's rulings are listed oldest first, and outlast their moderator" with scenarios {
+  with_server(() => {
+    (admin, mia) = (log_in("boss"), new_moderator("mia"))
+    for page in ["Te", "Tea", "Teas"] { post_from(page, 1, war_of(4)) }
+    expect rule(mia, "Teas", "ann bo", "reopened").status() == 201
+
+    began = Clock.now().seconds()
+    expect mia.post("/rulings", warned_both).status() == 201
+    expect rule(mia, "Tea", "bo ann", "ignored").status() == 201
+    whole_page = `{"page":"Tea","editors":null,"verdict":"settled","through":1,"note":""}`
+    expect admin.post("/rulings", whole_page).status() == 201
+    ended = Clock.now().seconds()
+
+    expect admin.delete("/moderators/mia").status() == 204
+    expect mia.post("/rulings", warned_both).status() == 403
+    expect mia.delete("/me").status() == 204
+    scenarios.wait(1h)
+
+    all = admin.get("/rulings?page=Tea&limit=3")
+    times = List.filled_by(3, i => all.int_at("rulings.{i}.at"))
+    expect times.all(at => began <= at <= ended)
+    expect all.body
+      == `{"page":"Tea","rulings":[`
+        + `{"number":1,"editors":["ann","bo"],"verdict":"settled","through":9,"note":"Warned both",`
+        + `"by":"mia","at":`
+        + "{times[0]}},"
+        + `{"number":2,"editors":["ann","bo"],"verdict":"ignored","through":null,"note":null,`
+        + `"by":"mia","at":`
+        + "{times[1]}},"
+        + `{"number":3,"editors":null,"verdict":"settled","through":1,"note":"",`
+        + `"by":"boss","at":`
+        + "{times[2]}}"
+        + `],"next":null}`
+
+    middle = admin.get("/rulings?page=Tea&from=2&limit=1")
+    expect middle.json_at("rulings") == "[{all.json_at("rulings.1")}]"
+      and middle.int_at("next") == 3
+    expect admin.get("/rulings?page=Tea&from={Int.max_value()}").json_at("rulings") == "[]"
+    expect admin.get("/rulings?page=Te").body == `{"page":"Te","rulings":[],"next":null}`
+    expect admin.get("/rulings?page=Teas").text_at("rulings.0.verdict") == "reopened"
+    expect admin.get("/rulings?page=T").status() == 404
+    for query in ["", "?page=", "?page=Tea&from=-1", "?page=T&from=x"] {
+      expect admin.get("/rulings{query}").status() == 400
+    }
+  })
+}
+
 // These two follow `next` to the end, a few items at a time.
 fn read_rankings(reader: TestClient, limit: Int) -> List<RankedPage> {
   var pages = List<RankedPage>(), from = ""
@@ -553,7 +600,17 @@ test "a list has 50 items by default, and 200 at most" with scenarios {
     for number in 0..200 { expect post("Page {number}", 1, "ann", "a").status() == 201 }
 
     admin = log_in("boss")
-    for (path, items) in [("/rankings?from=", "pages"), ("/revisions?page=Tea", "revisions")] {
+    post_from("War", 0, war_of(100))
+    for through in 0..=200 {
+      expect rule(admin, "War", "", "settled", through).status() == 201
+    }
+
+    lists = [
+      ("/rankings?from=", "pages"),
+      ("/revisions?page=Tea", "revisions"),
+      ("/rulings?page=War", "rulings"),
+    ]
+    for (path, items) in lists {
       expect admin.get(path).int_at("{items}.size") == 50
       expect admin.get("{path}&limit=200").int_at("{items}.size") == 200
       for limit in [0, 201] { expect admin.get("{path}&limit={limit}").status() == 400 }
@@ -665,7 +722,7 @@ fn set_up_customer(name: Str) -> Customer {
 
   settlement = warned_both.replace("9", "40").replace("Tea", name)
   expect moderator.post("/rulings", settlement).status() == 201
-  for path in ["/disputes", "/revisions"] {
+  for path in ["/disputes", "/revisions", "/rulings"] {
     expect moderator.get("{path}?page={name}").status() == 200
   }
 

@@ -74,8 +74,8 @@ fn State.history(self, page: Str) -> List<Revision> {
   history
 }
 
-// This is the only way that an alias leaves this module, so it takes a moderator, whom only the
-// server's own check of a caller can supply. Returns none if the page has no revisions.
+// This lets aliases leave the module, so it takes a moderator, whom only the server's own check of
+// a caller can supply. Returns none if the page has no revisions.
 pub fn State.numbered_history(self, page: Str, _moderator: Staff<Text>) -> NumberedHistory? {
   claim (result is none) == every sequence: Int { @revision(page, sequence) is none }
   claim if result is some(found) {

@@ -28,3 +28,16 @@ pub fn State.add_ruling(edit self, page: Title, ruling: Ruling) -> Filed {
   @rulings.insert((page, latest + 1), ruling)
   :added(latest + 1)
 }
+
+// Returns up to `limit` of the page's rulings with their numbers, starting at `from`, or none if
+// the page has no revisions. They have aliases, so it takes a moderator.
+pub fn State.numbered_rulings(
+  self,
+  page: Str,
+  from: Int,
+  limit: Size,
+  _moderator: Staff<Text>,
+) -> List<(Int, Ruling)>? {
+  if @revisions.count_under(page) == 0 { return none }
+  @rulings.all().under(page).from((page, from)).limit(limit).map(row => (row.key().1, row.value()))
+}

@@ -1,15 +1,17 @@
-// The routes by which moderators rule on disputes.
+// The routes by which moderators rule on disputes, and read each other's rulings.
 import error
 import json { Json }
 import server/http { Request, Response, Staff }
 import server/verbs { Verbs }
 import ./history { Alias, Sequence, Title }
+import ./rankings { PageSize }
 import ./state { RulingRefusal, database }
 import ./verdicts { Decision, Note, Pair, Ruling }
 
 // A ruling scores its page, so it gets as much CPU time as the feed's posts do.
 pub fn add_routes(edit router: http.Router<Text>) {
   router.with(http.Options { cpu: 1s }, group => group.write("POST /rulings", post_ruling))
+  router.read("GET /rulings", list_rulings)
 }
 
 type VerdictName = settled | ignored | reopened
@@ -68,5 +70,51 @@ fn error_for(refusal: RulingRefusal) -> error.Error {
     :no_dispute => error.conflict("there's no such dispute on the page", code: "no_dispute")
     :unknown_revision => error.conflict("the page has no such revision", code: "unknown_revision")
     :rulings_full => error.conflict("the page can't hold any more rulings", code: "rulings_full")
+  }
+}
+
+data WantedRulings is http.Query { page: Title, from: Sequence = 0, limit: PageSize = 50 }
+
+data RulingReport {
+  number: Int,
+  editors: List<Text>?,
+  verdict: VerdictName,
+  through: Int?,
+  note: Text?,
+  by: Text,
+  at: Int,
+}
+
+RulingReport is Json { writes_null = true }
+
+data Rulings { page: Text, rulings: List<RulingReport>, next: Int? }
+Rulings is Json { writes_null = true }
+
+fn list_rulings(moderator: Staff<Text>, request: Request, wanted: WantedRulings) -> Rulings {
+  WantedRulings { page, from, limit } = wanted
+  database.read(request, state => {
+    found = error.found(state.numbered_rulings(page, from, limit + 1, moderator))
+    Rulings {
+      page,
+      rulings: found.first_items(limit).map(((number, ruling)) => report_ruling(number, ruling)),
+      next: found.get(limit).map(((number, _)) => number),
+    }
+  })
+}
+
+fn report_ruling(number: Int, ruling: Ruling) -> RulingReport {
+  Decision { editors, verdict } = ruling.decision
+  RulingReport {
+    number,
+    editors: if editors is some(pair) { [pair.first, pair.second] } else { none },
+    verdict: match verdict {
+      :settled(_) => :settled
+      :ignored => :ignored
+      :reopened => :reopened
+    },
+    through: if verdict is :settled(through) { through } else { none },
+    note: ruling.note,
+    by: ruling.by,
+    at: ruling.at.seconds(),
   }
 }

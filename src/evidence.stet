@@ -4,11 +4,15 @@ import ./disputes { Side, are_in_dispute, find_disputes, is_conflict, lists_its_
 import ./history { NumberedHistory }
 import ./lineage { find_restored, lists_restored, restores, same_text }
 import ./undoing { find_undoers, undoes }
+import ./verdicts { Decision, find_standings }
 
 // `undid` has just the opponent's edits, though the revert may have undone other people's too.
 pub data RevertReport is Json { sequence: Int, restored: Int, undid: List<Int> }
 pub data SideReport is Json { editor: Text, reverts: List<RevertReport> }
-pub data DisputeReport is Json { rounds: Int, sides: List<SideReport> }
+
+// `ruling` is the number of the one in force, and `open` is the rounds that it leaves open.
+pub data DisputeReport { rounds: Int, open: Int, ruling: Int?, sides: List<SideReport> }
+pub DisputeReport is Json { writes_null = true }
 
 // The numbers of the edits by `opponent` that `revert` undid, among the first `end` revisions.
 pub spec fn edits_undone(history: NumberedHistory, revert: Int, opponent: Str, end: Int) -> [Int] {
@@ -80,7 +84,7 @@ pub spec fn DisputeReport.comes_before(self, other: DisputeReport) -> Bool {
     }
 }
 
-pub fn report_disputes(history: NumberedHistory) -> List<DisputeReport> {
+pub fn report_disputes(history: NumberedHistory, decisions: [Decision]) -> List<DisputeReport> {
   claim every report in result { describes_dispute(history, report) }
   claim every one: Text {
     every other: Text {
@@ -101,6 +105,7 @@ pub fn report_disputes(history: NumberedHistory) -> List<DisputeReport> {
 
   (restored, undone) = (find_restored(history.revisions), group_undone_edits(history))
   found = find_disputes(history.revisions)
+  standings = find_standings(found, history.sequences, decisions)
   var reports = List<DisputeReport>()
   for at, dispute in found {
     invariant reports.size == at
@@ -114,7 +119,12 @@ pub fn report_disputes(history: NumberedHistory) -> List<DisputeReport> {
 
     first = report_side(history, restored, undone, dispute.first, dispute.second.editor)
     second = report_side(history, restored, undone, dispute.second, dispute.first.editor)
-    reports.push(DisputeReport { rounds: dispute.rounds(), sides: [first, second] })
+    reports.push(DisputeReport {
+      rounds: dispute.rounds(),
+      open: standings[at].open,
+      ruling: standings[at].ruling,
+      sides: [first, second],
+    })
   }
 
   reports.sort_by(

@@ -9,8 +9,10 @@ fn numbered(revisions: List<Revision>) -> NumberedHistory {
 }
 
 test "a side's evidence has its reverts in order, and only its opponent's edits" {
-  [dispute] = report_disputes(numbered(history_of("cy:a ann:b di:c ann:d bo:a ann:d bo:a ann:d")))
-    else panic("there's one")
+  [dispute] = report_disputes(
+    numbered(history_of("cy:a ann:b di:c ann:d bo:a ann:d bo:a ann:d")),
+    [],
+  ) else panic("there's one")
   expect dispute.sides[1] == SideReport {
     editor: "bo",
     reverts: [
@@ -26,7 +28,8 @@ test "the longest dispute comes first, and ties go by alias" {
       + " ann:c bo:d ann:c bo:d ann:c bo:d"
       + " mo:e ned:f mo:e ned:f mo:e ned:f mo:e ned:f"
   )
-  expect report_disputes(numbered(history)).map(report => (report.rounds, report.sides[0].editor))
+  expect report_disputes(numbered(history), [])
+      .map(report => (report.rounds, report.sides[0].editor))
     == [(3, "mo"), (2, "ann"), (2, "yul")]
 }
 
@@ -38,7 +41,7 @@ test "the reports agree with the model, and with each other" (seed: u64) {
   expect reports.map(report => report.undone_by)
     == model.undoers(revisions).map(undoer => undoer.map(at => (at + 1) * 10))
 
-  disputes = report_disputes(history)
+  disputes = report_disputes(history, [])
   expect disputes.map(dispute => dispute.rounds) == model.rounds(revisions).sorted().reversed()
   for dispute in disputes {
     for at, side in dispute.sides {

@@ -492,6 +492,29 @@ test "a page's rulings are listed oldest first, and outlast their moderator" wit
   })
 }
 
+// Returns each dispute's editors, rounds, open rounds and ruling.
+fn standings(moderator: TestClient, page: Str) -> List<Text> {
+  reply = moderator.get("/disputes?page={page}")
+  List.filled_by(reply.int_at("disputes.size"), i => {
+    at = "disputes.{i}"
+    "{reply.text_at("{at}.sides.0.editor")} {reply.text_at("{at}.sides.1.editor")}: "
+      + ["rounds", "open", "ruling"].map(name => "{name} {reply.json_at("{at}.{name}")}").join(", ")
+  })
+}
+
+test "a dispute shows its open rounds and its ruling, and keeps its place" with scenarios {
+  with_server(() => {
+    mia = new_moderator("mia")
+    post_from("Rice", 1, war_of(4) + " di:c ed:a".repeat(3))
+    expect standings(mia, "Rice")
+      == ["ann bo: rounds 3, open 3, ruling null", "di ed: rounds 2, open 2, ruling null"]
+
+    expect rule(mia, "Rice", "ann bo", "ignored").status() == 201
+    expect standings(mia, "Rice")
+      == ["ann bo: rounds 3, open 0, ruling 1", "di ed: rounds 2, open 2, ruling null"]
+  })
+}
+
 // These two follow `next` to the end, a few items at a time.
 fn read_rankings(reader: TestClient, limit: Int) -> List<RankedPage> {
   var pages = List<RankedPage>(), from = ""

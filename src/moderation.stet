@@ -21,7 +21,10 @@ data Disputes is Json { page: Text, disputes: List<DisputeReport> }
 // The reply can be very large, so it's encoded inside the read, which lets other requests run.
 fn list_disputes(moderator: Staff<Text>, request: Request, wanted: OfPage) -> Response {
   database.read(request, state => {
-    disputes = evidence.report_disputes(error.found(state.numbered_history(wanted.page, moderator)))
+    disputes = evidence.report_disputes(
+      error.found(state.numbered_history(wanted.page, moderator)),
+      state.decisions_for(wanted.page, moderator),
+    )
     http.json_of(200, Disputes { page: wanted.page, disputes })
   })
 }

@@ -29,6 +29,14 @@ pub fn State.add_ruling(edit self, page: Title, ruling: Ruling) -> Filed {
   :added(latest + 1)
 }
 
+fn State.decisions(self, page: Str) -> List<verdicts.Decision> {
+  @rulings.all().under(page).values().map(ruling => ruling.decision)
+}
+
+pub fn State.decisions_for(self, page: Str, _moderator: Staff<Text>) -> List<verdicts.Decision> {
+  @decisions(page)
+}
+
 // Returns up to `limit` of the page's rulings with their numbers, starting at `from`, or none if
 // the page has no revisions. They have aliases, so it takes a moderator.
 pub fn State.numbered_rulings(

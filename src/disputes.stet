@@ -189,9 +189,14 @@ proof fn two_reverts_are_repeated(
   }
 }
 
-// All that the rankings say about a page. It names nobody.
-pub data Summary { score: Int, disputes: Size, revisions: Size }
+// All that the rankings and the queue say about a page. It names nobody. `closed` is how many of
+// the score's rounds rulings have closed, so a page that was saved before there were rulings is all
+// open.
+pub data Summary { score: Int, disputes: Size, revisions: Size, closed: Int = 0 }
 
+pub fn Summary.open(self) -> Int { @score - @closed }
+
+// Returns the summary of a page that has no rulings.
 pub fn summarize(history: [Revision]) -> Summary {
   claim result.score == find_disputes(history)
     .sum(dispute => min(dispute.first.reverts.size, dispute.second.reverts.size))
@@ -203,12 +208,11 @@ pub fn summarize(history: [Revision]) -> Summary {
   claim result.disputes == find_disputes(history).size and result.revisions == history.size
   claim result.score >= 2 * result.disputes and (result.disputes > 0) == (result.score > 0)
 
-  disputes = find_disputes(history)
-  Summary {
-    score: disputes.sum(dispute => dispute.rounds()),
-    disputes: disputes.size,
-    revisions: history.size,
-  }
+  tally(find_disputes(history), history.size)
+}
+
+pub fn tally(disputes: [Dispute], revisions: Size) -> Summary {
+  Summary { score: disputes.sum(dispute => dispute.rounds()), disputes: disputes.size, revisions }
 }
 
 // This goes by the program's own reading of who undid whom, which can be wrong about an editor

@@ -12,6 +12,7 @@ import server/saved_state
 import ./accounts
 import ./feed
 import ./moderation
+import ./queue
 import ./rankings
 import ./renaming  // so that a release proves it
 import ./rulings
@@ -21,6 +22,7 @@ fn add_routes(edit router: http.Router<Text>) {
   accounts.add_routes(edit router)
   feed.add_routes(edit router)
   moderation.add_routes(edit router)
+  queue.add_routes(edit router)
   rankings.add_routes(edit router)
   rulings.add_routes(edit router)
   router.health("/healthz", () => true)

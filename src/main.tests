@@ -9,6 +9,7 @@ import server/two_worlds
 import ./evidence { DisputeReport, RevisionReport }
 import ./history { Revision }
 import ./model
+import ./queue { Queue, QueuedPage }
 import ./rankings { RankedPage, Rankings }
 import ./samples { history_of, random_history }
 
@@ -515,11 +516,120 @@ test "a dispute shows its open rounds and its ruling, and keeps its place" with 
   })
 }
 
-// These two follow `next` to the end, a few items at a time.
+fn queued(moderator: TestClient) -> List<Text> {
+  read_queue(moderator, 1).map(it => "{it.page}: open {it.open}, score {it.score}")
+}
+
+test "a page leaves the queue when it's settled or ignored, and returns if it's resumed or reopened"
+    with scenarios {
+  with_server(() => {
+    mia = new_moderator("mia")
+    post_from("Tea", 1, war_of(4))
+    post_from("Milk", 1, war_of(3))
+    expect mia.get("/queue").body
+      == `{"pages":[{"page":"Tea","open":3,"score":3},{"page":"Milk","open":2,"score":2}],`
+        + `"next":null}`
+
+    (ranked, milk) = (mia.get("/rankings").body, "Milk: open 2, score 2")
+    for status in [201, 200] {
+      expect is_ruling(mia.post("/rulings", warned_both), status, 1)
+    }
+
+    expect queued(mia) == [milk] and mia.get("/rankings").body == ranked
+
+    post_from("Tea", 10, "ann:b")
+    expect queued(mia) == [milk]
+    post_from("Tea", 11, "bo:a")
+    expect queued(mia) == [milk, "Tea: open 1, score 4"]
+    expect standings(mia, "Tea") == ["ann bo: rounds 4, open 1, ruling 1"]
+    disputes = mia.get("/disputes?page=Tea")
+    expect [0, 1].sum(side => disputes.int_at("disputes.0.sides.{side}.reverts.size")) == 9
+
+    expect is_ruling(rule(mia, "Tea", "ann bo", "ignored"), 201, 2)
+    post_from("Tea", 12, "ann:b bo:a")
+    expect queued(mia) == [milk]
+    expect is_ruling(rule(mia, "Tea", "ann bo", "reopened"), 201, 3)
+    expect queued(mia) == ["Tea: open 5, score 5", milk]
+
+    first_two = mia.get("/rulings?page=Tea&limit=2")
+    expect first_two.int_at("rulings.size") == 2 and first_two.int_at("next") == 3
+    expect mia.delete("/me").status() == 204
+    scenarios.kill()
+    start([])
+    admin = log_in("boss")
+    expect queued(admin) == ["Tea: open 5, score 5", milk]
+    expect admin.get("/rulings?page=Tea&limit=2").body == first_two.body
+    expect admin.get("/rulings?page=Milk").json_at("rulings") == "[]"
+  })
+}
+
+test "settling a whole page covers later disputes, but not a pair that's ignored or settled further"
+    with scenarios {
+  with_server(() => {
+    (mia, ignored) = (new_moderator("mia"), "ann bo: rounds 2, open 0, ruling 1")
+    post_from("Rice", 1, "cy:a" + " ann:b bo:a di:c ed:a".repeat(3))
+    expect queued(mia) == ["Rice: open 4, score 4"]
+
+    expect is_ruling(rule(mia, "Rice", "ann bo", "ignored"), 201, 1)
+    expect is_ruling(rule(mia, "Rice", "", "settled", 9), 201, 2)
+    expect standings(mia, "Rice") == [ignored, "di ed: rounds 2, open 1, ruling 2"]
+
+    expect is_ruling(rule(mia, "Rice", "", "settled", 13), 201, 3)
+    expect is_ruling(rule(mia, "Rice", "", "settled", 5), 201, 4)
+    settled = "di ed: rounds 2, open 0, ruling 3"
+    expect standings(mia, "Rice") == [ignored, settled] and queued(mia).is_empty()
+
+    post_from("Rice", 14, "fay:d gus:a ".repeat(3))
+    expect standings(mia, "Rice") == [ignored, settled, "fay gus: rounds 2, open 2, ruling 3"]
+    expect queued(mia) == ["Rice: open 2, score 6"]
+  })
+}
+
+test "late revisions from before a settlement open no rounds" with scenarios {
+  with_server(() => {
+    mia = new_moderator("mia")
+    post_from("Salt", 1, war_of(1))
+    post_from("Salt", 6, "ann:b bo:a ".repeat(3))
+    expect is_conflict(rule(mia, "Salt", "ann bo", "settled", 5), "unknown_revision")
+    expect is_ruling(rule(mia, "Salt", "ann bo", "settled", 9), 201, 1)
+    expect queued(mia) == ["Salt: open 1, score 3"]
+
+    post_from("Salt", 4, "ann:b bo:a")
+    expect queued(mia) == ["Salt: open 1, score 4"]
+  })
+}
+
+test "a ruling still applies when its dispute is dissolved and returns" with scenarios {
+  with_server(() => {
+    mia = new_moderator("mia")
+    post_in_order("Oats", short_war)
+    expect is_ruling(rule(mia, "Oats", "ann bo", "ignored"), 201, 1)
+
+    post_from("Oats", 45, "ann:a")
+    expect is_conflict(rule(mia, "Oats", "ann bo", "reopened"), "no_dispute")
+    expect is_ruling(rule(mia, "Oats", "ann bo", "ignored"), 200, 1)
+    expect queued(mia).is_empty()
+
+    expect post_history("Oats", [70, 80], "bo:a ann:b").status() == 201
+    expect standings(mia, "Oats") == ["ann bo: rounds 2, open 0, ruling 1"]
+    expect queued(mia).is_empty()
+  })
+}
+
+// These three follow `next` to the end, a few items at a time.
 fn read_rankings(reader: TestClient, limit: Int) -> List<RankedPage> {
   var pages = List<RankedPage>(), from = ""
   loop {
     reply = json.decode<Rankings>(reader.get("/rankings?limit={limit}&from={from}").body)
+    pages.extend(reply.pages)
+    from = reply.next else return pages
+  }
+}
+
+fn read_queue(moderator: TestClient, limit: Int) -> List<QueuedPage> {
+  var pages = List<QueuedPage>(), from = ""
+  loop {
+    reply = json.decode<Queue>(moderator.get("/queue?limit={limit}&from={from}").body)
     pages.extend(reply.pages)
     from = reply.next else return pages
   }
@@ -620,7 +730,7 @@ test "both routes keep a revision byte for byte" with scenarios {
 test "a list has 50 items by default, and 200 at most" with scenarios {
   with_server(() => {
     expect post_history("Tea", List.filled_by(201, at => at), "ann:a ".repeat(201)).status() == 201
-    for number in 0..200 { expect post("Page {number}", 1, "ann", "a").status() == 201 }
+    for number in 0..200 { post_from("Page {number}", 1, short_war) }
 
     admin = log_in("boss")
     post_from("War", 0, war_of(100))
@@ -630,6 +740,7 @@ test "a list has 50 items by default, and 200 at most" with scenarios {
 
     lists = [
       ("/rankings?from=", "pages"),
+      ("/queue?from=", "pages"),
       ("/revisions?page=Tea", "revisions"),
       ("/rulings?page=War", "rulings"),
     ]
@@ -655,6 +766,7 @@ test "data from the first release is ranked by today's rules, even if a start is
     expect sign_up("reader").get("/rankings").json_at("pages")
       == `[{"page":"Two fights","score":38,"disputes":2,"revisions":81},`
         + `{"page":"Tinkering","score":0,"disputes":0,"revisions":17}]`
+    expect queued(log_in("boss")) == ["Two fights: open 38, score 38"]
   })
 }
 

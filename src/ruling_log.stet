@@ -16,9 +16,8 @@ pub fn State.add_ruling(edit self, page: Title, ruling: Ruling) -> Filed {
     return :repeated(latest)
   }
 
-  history = @history(page)
-  if history.is_empty() { fail RulingRefusal.unknown_page }
-  disputes = find_disputes(history)
+  if @revisions.count_under(page) == 0 { fail RulingRefusal.unknown_page }
+  disputes = @disputes(page)
   if not disputes.any(dispute => ruling.decision.covers(dispute)) { fail RulingRefusal.no_dispute }
   if ruling.decision.verdict is :settled(through) and not @revisions.has((page, through)) {
     fail RulingRefusal.unknown_revision
@@ -26,14 +25,15 @@ pub fn State.add_ruling(edit self, page: Title, ruling: Ruling) -> Filed {
 
   if latest >= max_page_rulings { fail RulingRefusal.rulings_full }
   @rulings.insert((page, latest + 1), ruling)
+  @rescore(page, disputes)
   :added(latest + 1)
 }
 
-fn State.decisions(self, page: Str) -> List<verdicts.Decision> {
+fn State.decisions(self, page: Str) -> List<Decision> {
   @rulings.all().under(page).values().map(ruling => ruling.decision)
 }
 
-pub fn State.decisions_for(self, page: Str, _moderator: Staff<Text>) -> List<verdicts.Decision> {
+pub fn State.decisions_for(self, page: Str, _moderator: Staff<Text>) -> List<Decision> {
   @decisions(page)
 }
 

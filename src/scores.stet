@@ -1,4 +1,4 @@
-// Keeps each page's stored score in step with its history.
+// Keeps each page's stored score in step with its history and its rulings.
 part of state
 
 pub spec fn State.summary(self, page: Str) -> Summary? {
@@ -26,24 +26,32 @@ pub spec fn State.scores_what_changed(self, before: State) -> Bool {
   }
 }
 
-fn State.fresh_summary(self, page: Str) -> Summary? {
+// This is most of the work of scoring a page, so a change does it once, and passes the result on.
+fn State.disputes(self, page: Str) -> List<Dispute> { find_disputes(@history(page)) }
+
+fn State.fresh_summary(self, page: Str, disputes: [Dispute]) -> Summary? {
   claim every summary: Summary? {
     is_summary_of(summary, @stored_history(page)) == (summary == result)
   }
 
-  history = @history(page)
-  if history.is_empty() { none } else { summarize(history) }
+  summary = tally(disputes, @revisions.count_under(page))
+  if summary.revisions == 0 { return none }
+  decisions = @decisions(page)
+  if decisions.is_empty() { return summary }  // This saves a second walk of the revisions.
+
+  open = find_standings(disputes, @sequences(page), decisions).sum(standing => standing.open)
+  Summary { ..summary, closed: summary.score - open }
 }
 
 // This is the only writer of summaries.
-fn State.rescore(edit self, page: Str) {
+fn State.rescore(edit self, page: Str, disputes: [Dispute]) {
   claim @is_scored(page)
   claim identical(@revisions, old @revisions)
   claim every other: Text {
     other == page or @summary(other) == (old self).summary(other)
   }
 
-  match @fresh_summary(page) {
+  match @fresh_summary(page, disputes) {
     some(summary) => @summaries.put(page, summary)
     none => @summaries.remove(page)
   }
@@ -73,7 +81,9 @@ fn State.misscored_pages(self) -> List<Text> {
         == (@summary(page) is not none and not _rest.rows_left().has(page) and not @is_scored(page))
     }
 
-    if @fresh_summary(row.key()) != some(row.value()) { pages.push(row.key()) }
+    if @fresh_summary(row.key(), @disputes(row.key())) != some(row.value()) {
+      pages.push(row.key())
+    }
   }
 
   pages
@@ -85,7 +95,7 @@ fn State.correct_scores(edit self, pages: [Text]) {
   claim identical(@revisions, old @revisions)
   claim @scores_what_changed(old self)
 
-  for page in pages { @rescore(page) }
+  for page in pages { @rescore(page, @disputes(page)) }
 }
 
 pub proof fn a_new_store_is_scored(page: Str) { claim State {}.is_scored(page) }

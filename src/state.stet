@@ -5,17 +5,17 @@ import server/http { Staff }
 import server/rules
 import server/saved_state { Tx }
 import server/store
-import ./disputes { Summary, find_disputes, summarize }
+import ./disputes { Dispute, Summary, find_disputes, summarize, tally }
 import ./history { NumberedHistory, Revision, Sequence, Title }
 import ./rankings { Wanted, rankings_reply }
-import ./verdicts { Ruling }
+import ./verdicts { Decision, Ruling, find_standings }
 
 pub type State {
   // The keys keep each page's revisions in sequence, whatever order they arrived in.
   revisions: store.Table<(Text, Int), Revision> = store.Table(),
 
-  // Each of these is worked out afresh from its page's whole history, so a late revision needs no
-  // special handling.
+  // Each of these is worked out afresh from its page's whole history and rulings, so a late
+  // revision needs no special handling.
   summaries: store.Table<Text, Summary, store.InMemory, SummaryIndexes> = store.Table(),
 
   // Each page's rulings are numbered from 1.
@@ -24,10 +24,13 @@ pub type State {
 
 pub State is store.Tables
 
-data SummaryIndexes { rank: store.Index<(Int, Text)> }
+data SummaryIndexes { rank: store.Index<(Int, Text)>, queue: store.Index<(Int, Text)> }
 
 SummaryIndexes is store.Indexes<Text, Summary> {
-  fn add_keys(edit self, page: Text, summary: Summary) { @rank.add((-summary.score, page)) }
+  fn add_keys(edit self, page: Text, summary: Summary) {
+    @rank.add((-summary.score, page))
+    if summary.open() > 0 { @queue.add((-summary.open(), page)) }
+  }
 }
 
 pub const database = saved_state.Database<State>.new()
@@ -126,13 +129,23 @@ pub fn State.record(edit self, page: Title, posted: [(Sequence, Revision)]) -> S
 
   if added == 0 { return 0 }
   if @revisions.count_under(page) > max_page_revisions { fail Refusal.page_full }
-  @rescore(page)
+  @rescore(page, @disputes(page))
   added
 }
 
 // Lists the pages from the highest score down, and by title where they tie.
 pub fn State.rankings(self, cursor: Str, limit: Int) -> store.Page<(Text, Summary)> {
   @summaries.all_by(it => it.rank).page(cursor, limit, (page, summary) => some((page, summary)))
+}
+
+// Lists the pages that have open rounds, from the most down, and by title where they tie.
+pub fn State.queue(
+  self,
+  cursor: Str,
+  limit: Int,
+  _moderator: Staff<Text>,
+) -> store.Page<(Text, Summary)> {
+  @summaries.all_by(it => it.queue).page(cursor, limit, (page, summary) => some((page, summary)))
 }
 
 pub State is saved_state.Stored {

@@ -2,7 +2,6 @@ import random
 import system { FakeDisk, FakeEnv }
 import ./model
 import ./samples { history_of, random_history }
-import ./verdicts { Decision }
 
 const by_ann = Revision { editor: "ann", fingerprint: "a" }
 

@@ -1,0 +1,27 @@
+// The pages that have open rounds, which moderators work from.
+import json { Json }
+import server/http { Request, Staff }
+import server/verbs { Verbs }
+import ./rankings { Wanted }
+import ./state { State, database }
+
+pub fn add_routes(edit router: http.Router<Text>) { router.read("GET /queue", list_queue) }
+
+pub data QueuedPage is Json { page: Text, open: Int, score: Int }
+pub data Queue { pages: List<QueuedPage>, next: Text? }
+Queue is Json { writes_null = true }
+
+fn list_queue(moderator: Staff<Text>, request: Request, wanted: Wanted) -> Queue {
+  database.read(request, state => queue_reply(state, wanted, moderator))
+}
+
+fn queue_reply(state: State, wanted: Wanted, moderator: Staff<Text>) -> Queue {
+  found = state.queue(wanted.from, wanted.limit, moderator)
+  pages = found.items.map(((page, summary)) => QueuedPage {
+    page,
+    open: summary.open(),
+    score: summary.score,
+  })
+
+  Queue { pages, next: found.next }
+}

@@ -11,7 +11,8 @@ import ./history { Revision }
 import ./model
 import ./queue { Queue, QueuedPage }
 import ./rankings { RankedPage, Rankings }
-import ./samples { history_of, random_history }
+import ./samples { history_of, random_decision, random_history }
+import ./verdicts { Decision, Standing }
 
 const feed_token = "the-feed-token-for-tests"
 const other_feed_token = "another-feed-token-for-tests"
@@ -616,6 +617,58 @@ test "a ruling still applies when its dispute is dissolved and returns" with sce
   })
 }
 
+test "only a moderator can rule, or read the rulings or the queue" with scenarios {
+  with_server(() => {
+    post_from("Tea", 1, war_of(4))
+    for (client, status) in [(sign_up("pat"), 403), (the_feed(), 401), (anonymous(), 401)] {
+      expect client.post("/rulings", warned_both).status() == status
+      for path in ["/rulings?page=Tea", "/queue"] { expect client.get(path).status() == status }
+    }
+
+    expect log_in("boss").get("/rulings?page=Tea").json_at("rulings") == "[]"
+  })
+}
+
+test "whatever fails while moderators and the feed act at once, an acknowledged ruling is kept"
+    with scenarios {
+  with_server(() => {
+    moderators = [new_moderator("mia"), log_in("boss")]
+    post_from("Tea", 1, war_of(4))
+    throughs = [9, 7]
+    replies = simulate(() => tasks.map_index(3, i => {
+      moderator = moderators.get(i) else return post_history("Tea", [10, 11], "ann:b bo:a")
+      rule(moderator, "Tea", "ann bo", "settled", throughs[i])
+    }))
+
+    power_loss()
+    start([])
+    expect post_history("Tea", [10, 11], "ann:b bo:a").status() is 200 | 201
+    listed = moderators[0].get("/rulings?page=Tea")
+    kept = List.filled_by(listed.int_at("rulings.size"), i => listed.int_at("rulings.{i}.through"))
+    for i, through in throughs {
+      if replies[i].end is :status(200 | 201) {
+        expect kept[replies[i].int_at("number") - 1] == through
+      }
+    }
+
+    open = match kept.last() {
+      some(through) => (11 - through) / 2
+      none => 4
+    }
+
+    expect queued(moderators[0]) == ["Tea: open {open}, score 4"]
+  })
+}
+
+test "a ruling that's posted twice at once is added once" with scenarios {
+  with_server(() => {
+    mia = new_moderator("mia")
+    post_from("Tea", 1, war_of(4))
+    replies = simulate(only: [], () => tasks.map_index(2, _ => mia.post("/rulings", warned_both)))
+    for status in [200, 201] { expect replies.any(reply => is_ruling(reply, status, 1)) }
+  })
+}
+
 // These three follow `next` to the end, a few items at a time.
 fn read_rankings(reader: TestClient, limit: Int) -> List<RankedPage> {
   var pages = List<RankedPage>(), from = ""
@@ -644,8 +697,14 @@ fn read_revisions(moderator: TestClient, page: Str, limit: Int) -> List<Revision
   }
 }
 
-// A page's whole history on the wiki, and the positions that the server has accepted so far.
-data ModelPage { title: Text, history: List<Revision>, accepted: Set<Int> = Set() }
+// A page's whole history on the wiki, and the positions and rulings that the server has accepted so
+// far.
+data ModelPage {
+  title: Text,
+  history: List<Revision>,
+  accepted: Set<Int> = Set(),
+  decisions: List<Decision> = [],
+}
 
 // Posts a few revisions, which may be late or repeats. Now and then, one is a contradiction.
 fn ModelPage.post_some(edit self, edit rng: random.Rng) {
@@ -662,6 +721,37 @@ fn ModelPage.post_some(edit self, edit rng: random.Rng) {
   }
 }
 
+// Posts a ruling, which may be about a dispute or a revision that hasn't arrived.
+fn ModelPage.rule_once(edit self, moderator: TestClient, edit rng: random.Rng) {
+  decision = random_decision(edit rng, List.filled_by(@history.size, at => at))
+  editors = if decision.editors is some(pair) { "{pair.second} {pair.first}" } else { "" }
+  reply = match decision.verdict {
+    :settled(through) => rule(moderator, @title, editors, "settled", through)
+    :ignored => rule(moderator, @title, editors, "ignored")
+    :reopened => rule(moderator, @title, editors, "reopened")
+  }
+
+  sequences = @accepted.keys().sorted()
+  history = sequences.map(at => @history[at])
+  rounds = match decision.editors {
+    some(pair) => model.standing(history, sequences, [], pair.first, pair.second).open
+    none => model.rounds(history).sum()
+  }
+
+  if @decisions.last() == some(decision) {
+    expect is_ruling(reply, 200, @decisions.size)
+  } else if history.is_empty() {
+    expect reply.status() == 404
+  } else if rounds == 0 {
+    expect is_conflict(reply, "no_dispute")
+  } else if decision.verdict is :settled(through) and not @accepted.has(through) {
+    expect is_conflict(reply, "unknown_revision")
+  } else {
+    @decisions.push(decision)
+    expect is_ruling(reply, 201, @decisions.size)
+  }
+}
+
 test "the replies agree with the model, whatever has arrived or been refused" (seed: u64)
     with scenarios {
   with_server(() => {
@@ -671,9 +761,12 @@ test "the replies agree with the model, whatever has arrived or been refused" (s
       history: random_history(edit rng),
     })
 
+    var expected_queue = List<QueuedPage>()
+    moderator = new_moderator("mia")
     for _ in 0..24 {
       chosen = rng.below(pages.size)
       pages[chosen].post_some(edit rng)
+      for _ in 0..rng.below(3) { pages[chosen].rule_once(moderator, edit rng) }
     }
 
     power_loss()
@@ -689,9 +782,18 @@ test "the replies agree with the model, whatever has arrived or been refused" (s
       sequences = page.accepted.keys().sorted()
       history = sequences.map(at => page.history[at])
       (rounds, undoers) = (model.rounds(history), model.undoers(history))
-      expect json.decode<List<DisputeReport>>(disputes.json_at("disputes"))
-          .map(found => found.rounds)
-        == rounds.sorted().reversed()
+      listed = json.decode<List<DisputeReport>>(disputes.json_at("disputes"))
+      expect listed.map(found => found.rounds) == rounds.sorted().reversed()
+      for found in listed {
+        (one, other) = (found.sides[0].editor, found.sides[1].editor)
+        expect Standing { open: found.open, ruling: found.ruling }
+          == model.standing(history, sequences, page.decisions, one, other)
+      }
+
+      open = model.open_rounds(history, sequences, page.decisions)
+      if open > 0 {
+        expected_queue.push(QueuedPage { page: page.title, open, score: rounds.sum() })
+      }
 
       reports = read_revisions(admin, page.title, 4 + rng.below(8))
       expect reports.map(report => report.sequence) == sequences
@@ -712,6 +814,8 @@ test "the replies agree with the model, whatever has arrived or been refused" (s
 
     expected.sort_by(ranked => (-ranked.score, ranked.page[..]))
     expect read_rankings(admin, 1 + rng.below(4)) == expected
+    expected_queue.sort_by(it => (-it.open, it.page[..]))
+    expect read_queue(admin, 1 + rng.below(4)) == expected_queue
   })
 }
 
@@ -792,10 +896,13 @@ test "the server starts on a full disk if its scores are up to date" with scenar
   with_server(() => {
     reader = sign_up("reader")
     post_in_order("Tea", short_war)
+    mia = new_moderator("mia")
+    expect rule(mia, "Tea", "", "settled", 40).status() == 201
     power_loss()
     scenarios.set_disk_fault(:full, optional: true)
     start([])
     expect reader.get("/rankings").int_at("pages.0.score") == 2
+    expect queued(mia) == ["Tea: open 1, score 2"]
   })
 }
 
@@ -824,6 +931,22 @@ test "no stranger, reader or dismissed moderator can tell who edited a page" wit
     for page in ["Coffee", "Water"] { post_in_order(page, "di:a ed:b di:a ed:b di:a ed:b") }
     next = reader.get("/rankings?limit=2").text_at("next")
     worlds.also_get(["/rankings?from={next}"])
+  })
+}
+
+test "nobody but a moderator can tell that there's a ruling" with scenarios {
+  set_time_limit(2m)
+  two_worlds.run(with_server, worlds => {
+    (mia, reader) = (new_moderator("mia"), sign_up("reader"))
+    for page in ["Coffee", "Tea", "Water"] { post_from(page, 1, war_of(4)) }
+    outsiders = [anonymous(), reader, the_feed()]
+    _ = worlds.secretly(owner: mia, outsiders: outsiders, () => mia.post("/rulings", warned_both))
+
+    for outsider in outsiders { _ = outsider.post("/rulings", warned_both) }
+    post_from("Tea", 10, "bo:a")
+    expect post("Tea", 11, "bo", "a").status() == 201
+    next = reader.get("/rankings?limit=2").text_at("next")
+    worlds.also_get(["/rankings?from={next}", "/rulings?page=Tea", "/disputes?page=Tea"])
   })
 }
 

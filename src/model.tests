@@ -107,6 +107,18 @@ pub fn rounds(history: [Revision]) -> List<Int> {
   found
 }
 
+pub fn open_rounds(history: [Revision], sequences: [Int], decisions: [Decision]) -> Int {
+  editors = Set.of(history.map(revision => revision.editor)).keys()
+  var open = 0
+  for at, one in editors {
+    for other in editors[..at] {
+      open += standing(history, sequences, decisions, one, other).open
+    }
+  }
+
+  open
+}
+
 // Replays the rulings for one pair of editors.
 pub fn standing(
   history: [Revision],

@@ -86,12 +86,22 @@ test "a summary is corrected whichever part of it is wrong" {
     Summary { ..right, score: 2 },
     Summary { ..right, disputes: 1 },
     Summary { ..right, revisions: 2 },
+    Summary { ..right, closed: 1 },
   )
   state.summaries.put("Tea", wrong)
   state.summaries.put("Coffee", wrong)
 
   state.correct_scores(state.misscored_pages())
   expect state.rankings("", 10).items == [("Tea", right)]
+}
+
+test "correcting a page's score goes by its rulings" {
+  var state = state_with_war()
+  _ = state.add_ruling("Tea", settlement(3))
+  state.summaries.put("Tea", Summary { score: 7, disputes: 1, revisions: 6, closed: 7 })
+
+  state.correct_scores(state.misscored_pages())
+  expect state.summaries.get("Tea") == Summary { score: 2, disputes: 1, revisions: 6, closed: 1 }
 }
 
 test "revisions in any order, and with repeats, rank as the model does" (seed: u64) {

@@ -30,7 +30,7 @@ pub fn State.add_ruling(edit self, page: Title, ruling: Ruling) -> Filed {
 }
 
 fn State.decisions(self, page: Str) -> List<Decision> {
-  @rulings.all().under(page).values().map(ruling => ruling.decision)
+  @rulings.all().under(page).map(row => row.value().decision)
 }
 
 pub fn State.decisions_for(self, page: Str, _moderator: Staff<Text>) -> List<Decision> {

@@ -10,6 +10,7 @@ const admin_password: Literal = "a long password"
 const max_page_revisions = 200_000
 const max_request_revisions = 5_000
 const max_text_size = 256
+const max_note_size = 1_000
 
 data Entry is Json { sequence: Int, editor: Text, fingerprint: Text }
 data History is Json { page: Text, revisions: List<Entry> }
@@ -19,9 +20,13 @@ data Login is Json { name: Text, password: Text }
 data Session is Json { token: Text }
 data RankedPage is Json { page: Text, score: Int, revisions: Int }
 data Rankings is Json { pages: List<RankedPage> }
-data Dispute is Json { rounds: Int }
+data Dispute is Json { rounds: Int, open: Int }
 data Disputes is Json { disputes: List<Dispute> }
 data Revisions is Json { revisions: List<Entry> }
+data Ruling is Json { page: Text, editors: List<Text>?, verdict: Text, through: Int, note: Text }
+data Filed is Json { number: Int }
+data QueuedPage is Json { page: Text, open: Int }
+data Queue is Json { pages: List<QueuedPage> }
 
 // Starts the server, and waits until it says that it's ready.
 fn start() -> exec.Child {
@@ -40,6 +45,23 @@ fn start() -> exec.Child {
   :started(server) = exec.start(program, options) else panic("the server didn't start")
   if Exec.stream(server, :output)?.next() is none { panic("the server didn't start") }
   server
+}
+
+fn log_in(url: Url) -> web.Client {
+  var admin = web.Client { site: web.site(url) }
+  session = admin.post_json<Session>("/login", json.encode(Login {
+    name: "boss",
+    password: admin_password,
+  }))
+
+  admin.auth = web.bearer_from_secret(session.token, url)
+  admin
+}
+
+// Returns the ruling's number.
+fn settle(admin: web.Client, page: Str, editors: List<Text>?, through: Int) -> Int {
+  ruling = Ruling { page, editors, verdict: "settled", through, note: "n".repeat(max_note_size) }
+  admin.post_json<Filed>("/rulings", json.encode(ruling)).number
 }
 
 // Two editors take turns to put their own text back.
@@ -77,13 +99,23 @@ fn post_longest_war(feed: web.Client) {
   }
 }
 
+// This leaves one revert by each side.
+fn settle_longest_war(admin: web.Client) {
+  editors: List<Text> = [war_entry(0).editor, war_entry(1).editor]
+  if settle(admin, "War", editors, max_page_revisions - 3) != 1 { panic("the war wasn't settled") }
+}
+
 fn check_longest_war(admin: web.Client) {
   // Every revision but the first two is a revert, and each side has half of them.
   rounds = (max_page_revisions - 2) / 2
   expected = RankedPage { page: "War", score: rounds, revisions: max_page_revisions }
   if admin.get_json<Rankings>("/rankings").pages != [expected] { panic("the rankings are wrong") }
-  if admin.get_json<Disputes>("/disputes?page=War").disputes != [Dispute { rounds }] {
+  if admin.get_json<Disputes>("/disputes?page=War").disputes != [Dispute { rounds, open: 1 }] {
     panic("the disputes are wrong")
+  }
+
+  if admin.get_json<Queue>("/queue").pages != [QueuedPage { page: "War", open: 1 }] {
+    panic("the queue is wrong")
   }
 
   last = max_page_revisions - 1
@@ -114,10 +146,11 @@ fn post_largest_brawl(feed: web.Client) {
 }
 
 fn check_largest_brawl(admin: web.Client) {
+  if settle(admin, "Brawl", none, max_page_revisions - 1) != 1 { panic("the brawl wasn't settled") }
   reply = admin.request("/disputes?page=Brawl", web.Request { max_body: 200 << 20 })
 
   // The first pair is a revert short, since its texts are new.
-  expected = List.filled(max_page_revisions / dispute_revisions - 1, Dispute { rounds: 2 })
+  expected = List.filled(max_page_revisions / dispute_revisions - 1, Dispute { rounds: 2, open: 0 })
   if json.decode<Disputes>(reply.body).disputes != expected {
     panic("the brawl's disputes are wrong")
   }
@@ -128,18 +161,13 @@ fn main() {
   var server = start()
   feed = web.Client { site: web.site(url), auth: web.bearer_from_secret(feed_token, url) }
   post_longest_war(feed)
+  settle_longest_war(log_in(url))
 
   // What was acknowledged is really on the disk.
   _ = exec.stop(server, :kill, 0s)
   server = start()
 
-  var admin = web.Client { site: web.site(url) }
-  session = admin.post_json<Session>("/login", json.encode(Login {
-    name: "boss",
-    password: admin_password,
-  }))
-
-  admin.auth = web.bearer_from_secret(session.token, url)
+  admin = log_in(url)
   check_longest_war(admin)
 
   post_largest_brawl(feed)

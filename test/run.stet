@@ -7,15 +7,15 @@ import web
 const feed_token: Literal = "the-feed-token-for-tests"
 const admin_password: Literal = "a long password"
 
-const max_page_revisions = 200_000
-const max_request_revisions = 5_000
+pub const max_page_revisions = 200_000
+pub const max_request_revisions = 5_000
 const max_text_size = 256
 const max_note_size = 1_000
 
-data Entry is Json { sequence: Int, editor: Text, fingerprint: Text }
-data History is Json { page: Text, revisions: List<Entry> }
+pub data Entry is Json { sequence: Int, editor: Text, fingerprint: Text }
+pub data History is Json { page: Text, revisions: List<Entry> }
 data Revision is Json { page: Text, sequence: Int, editor: Text, fingerprint: Text }
-data Receipt is Json { added: Int }
+pub data Receipt is Json { added: Int }
 data Login is Json { name: Text, password: Text }
 data Session is Json { token: Text }
 data RankedPage is Json { page: Text, score: Int, revisions: Int }
@@ -25,11 +25,11 @@ data Disputes is Json { disputes: List<Dispute> }
 data Revisions is Json { revisions: List<Entry> }
 data Ruling is Json { page: Text, editors: List<Text>?, verdict: Text, through: Int, note: Text }
 data Filed is Json { number: Int }
-data QueuedPage is Json { page: Text, open: Int }
-data Queue is Json { pages: List<QueuedPage> }
+pub data QueuedPage is Json { page: Text, open: Int }
+pub data Queue is Json { pages: List<QueuedPage>, next: Text? }
 
 // Starts the server, and waits until it says that it's ready.
-fn start() -> exec.Child {
+pub fn start() -> exec.Child {
   program = settings.program("PROGRAM") else panic("PROGRAM isn't set")
   options = exec.Start {
     output: :pipe,
@@ -47,7 +47,11 @@ fn start() -> exec.Child {
   server
 }
 
-fn log_in(url: Url) -> web.Client {
+pub fn the_feed(url: Url) -> web.Client {
+  web.Client { site: web.site(url), auth: web.bearer_from_secret(feed_token, url) }
+}
+
+pub fn log_in(url: Url) -> web.Client {
   var admin = web.Client { site: web.site(url) }
   session = admin.post_json<Session>("/login", json.encode(Login {
     name: "boss",
@@ -59,13 +63,13 @@ fn log_in(url: Url) -> web.Client {
 }
 
 // Returns the ruling's number.
-fn settle(admin: web.Client, page: Str, editors: List<Text>?, through: Int) -> Int {
+pub fn settle(admin: web.Client, page: Str, editors: List<Text>?, through: Int) -> Int {
   ruling = Ruling { page, editors, verdict: "settled", through, note: "n".repeat(max_note_size) }
   admin.post_json<Filed>("/rulings", json.encode(ruling)).number
 }
 
 // Two editors take turns to put their own text back.
-fn war_entry(sequence: Int) -> Entry {
+pub fn war_entry(sequence: Int) -> Entry {
   side = (sequence % 2).zero_pad(max_text_size)
   Entry { sequence, editor: side, fingerprint: side }
 }
@@ -159,7 +163,7 @@ fn check_largest_brawl(admin: web.Client) {
 fn main() {
   url = settings.url("URL") else panic("URL isn't set")
   var server = start()
-  feed = web.Client { site: web.site(url), auth: web.bearer_from_secret(feed_token, url) }
+  feed = the_feed(url)
   post_longest_war(feed)
   settle_longest_war(log_in(url))
 

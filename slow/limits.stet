@@ -1,0 +1,75 @@
+// Runs the built server with a page that has all the rulings and revisions that it can hold, and
+// with 100,000 pages. It takes a few minutes, and README.md says how to run it.
+import exec
+import json { Json }
+import settings
+import tasks
+import web
+import ../test/run {
+  History, Queue, QueuedPage, Receipt, log_in, max_page_revisions, max_request_revisions, settle,
+  start, the_feed, war_entry,
+}
+
+const max_page_rulings = 10_000
+const page_count = 100_000
+
+data NumberedRuling is Json { number: Int }
+data Rulings is Json { rulings: List<NumberedRuling>, next: Int? }
+data Dispute is Json { open: Int, ruling: Int }
+data Disputes is Json { disputes: List<Dispute> }
+
+fn post_war(feed: web.Client, page: Str, first: Int, count: Int) {
+  history = History { page, revisions: List.filled_by(count, i => war_entry(first + i)) }
+  if feed.post_json<Receipt>("/histories", json.encode(history)).added != count {
+    panic("a history wasn't added")
+  }
+}
+
+// All but the last ruling are made while the page is short, since each of them scores it.
+fn check_fullest_page(feed: web.Client, admin: web.Client) {
+  page = "W".repeat(512)
+  editors: List<Text> = [war_entry(0).editor, war_entry(1).editor]
+  post_war(feed, page, 0, 6)
+  for number in 1..max_page_rulings {
+    if settle(admin, page, editors, number % 2) != number { panic("a ruling wasn't added") }
+  }
+
+  for first in 6..max_page_revisions by max_request_revisions {
+    post_war(feed, page, first, min(max_request_revisions, max_page_revisions - first))
+  }
+
+  if settle(admin, page, none, max_page_revisions - 1) != max_page_rulings {
+    panic("the full page didn't take a ruling")
+  }
+
+  disputes = admin.get_json<Disputes>("/disputes?page={page}").disputes
+  if disputes != [Dispute { open: 0, ruling: max_page_rulings }] { panic("the disputes are wrong") }
+
+  last = admin.get_json<Rulings>("/rulings?page={page}&limit=200&from={max_page_rulings - 199}")
+  if last.rulings.size != 200 or last.next is not none { panic("the rulings are wrong") }
+}
+
+fn check_longest_queue(feed: web.Client, admin: web.Client) {
+  expected = List.filled_by(page_count, i => QueuedPage { page: "Page {i}", open: 2 + i % 3 })
+  _ = tasks.map_index(page_count, max_tasks: 16, i => {
+    post_war(feed, expected[i].page, 0, 2 + 2 * expected[i].open)
+  })
+
+  var listed = List<QueuedPage>(), from = ""
+  loop {
+    reply = admin.get_json<Queue>("/queue?limit=200&from={from}")
+    listed.extend(reply.pages)
+    from = reply.next else break
+  }
+
+  if listed != expected.sorted_by(it => (-it.open, it.page[..])) { panic("the queue is wrong") }
+}
+
+fn main() {
+  url = settings.url("URL") else panic("URL isn't set")
+  server = start()
+  (feed, admin) = (the_feed(url), log_in(url))
+  check_fullest_page(feed, admin)
+  check_longest_queue(feed, admin)
+  if exec.stop(server, :term, 10s) is not :exited(0) { panic("the server didn't stop cleanly") }
+}

@@ -2,7 +2,8 @@
 
 An HTTP service that tells a busy article from a fight. A feed posts each revision's page, sequence
 number, editor alias and content fingerprint. The service works out which edits were undone, finds
-the editors who keep undoing each other, and ranks the pages by that.
+the editors who keep undoing each other, and ranks the pages by that. Moderators rule on those
+disputes, and work from a queue of the pages that still have open rounds.
 
 ## How pages are scored
 - A new text **builds on** the one that it replaced, and on all that that one builds on. A text is
@@ -49,6 +50,20 @@ The limits:
 - An edit that's partly withdrawn is already undone. So after `cy:a ann:b`, Bo undoes Ann just once,
   however often `ann:c ann:b bo:a` is repeated.
 
+## Rulings and the queue
+A moderator's verdict on a pair decides their dispute's **open rounds**:
+- `settled`, `through` a sequence number: the smaller of the two sides' counts of reverts numbered
+  after it. One each is enough, even if they undo earlier edits.
+- `ignored`: none, whatever the pair does later on that page.
+- `reopened`: all of its rounds, as with no ruling.
+
+The latest ruling that applies to a pair is in force, even if late revisions dissolve their dispute
+and it returns. `settled` with no `editors` settles the whole page. That applies to every pair,
+including those whose dispute appears later, except pairs that are then ignored or settled at least
+as far.
+
+The queue has the pages with open rounds. A ruling changes no score and no evidence.
+
 ## Running it
 Build it with `stet build`, and start it:
 
@@ -76,9 +91,15 @@ The last two answer, apart from the spacing:
 
     {"pages":[{"page":"Tea","score":2,"disputes":1,"revisions":6}],"next":null}
 
-    {"page":"Tea","disputes":[{"rounds":2,"sides":[
+    {"page":"Tea","disputes":[{"rounds":2,"open":2,"ruling":null,"sides":[
       {"editor":"ann","reverts":[{"sequence":4,"restored":2,"undid":[3]},{"sequence":6,"restored":4,"undid":[5]}]},
       {"editor":"bo","reverts":[{"sequence":3,"restored":1,"undid":[2]},{"sequence":5,"restored":3,"undid":[4]}]}]}]}
+
+Settle it, and it leaves the queue:
+
+    curl 127.0.0.1:8080/rulings -H "Authorization: Bearer $token" --json \
+      '{"page":"Tea","editors":["ann","bo"],"verdict":"settled","through":6}'
+    curl 127.0.0.1:8080/queue -H "Authorization: Bearer $token"
 
 ## Routes
 | Route | Who | What it does |
@@ -86,23 +107,30 @@ The last two answer, apart from the spacing:
 | `POST /revisions` | the feed | Adds `{page, sequence, editor, fingerprint}`. It answers `{added}`, with 201 if it's new and 200 for a repeat, or 409 `contradiction` if that number has a different revision |
 | `POST /histories` | the feed | The same for `{page, revisions: [{sequence, editor, fingerprint}]}`, up to 5,000 at once. All are saved or none |
 | `GET /rankings` | anyone signed in | Pages from the highest score down, with no aliases |
-| `GET /disputes?page=` | moderators | Each dispute's two sides and their reverts, longest first |
+| `GET /disputes?page=` | moderators | Each dispute's two sides and their reverts, longest first, with its `open` rounds and the number of the `ruling` in force |
 | `GET /revisions?page=` | moderators | The history, with what each revision `restored` and which it was `undone_by` |
+| `POST /rulings` | moderators | Adds `{page, editors, verdict, through, note}`. It answers `{number}`, with 201 if it's new and 200 if the same moderator repeats the page's latest. Otherwise it refuses with the first of 400, 404, and 409 `no_dispute`, `unknown_revision` or `rulings_full` |
+| `GET /rulings?page=` | moderators | The page's rulings, oldest first, with who made each (`by`) and when (`at`, in Unix seconds) |
+| `GET /queue` | moderators | Pages that have `open` rounds, from the most down, with ties by title |
 | `PUT`, `DELETE /moderators/:name` | the admin | Appoints or dismisses a moderator |
 | `POST /join`, `POST /login` | anyone | Takes `{name, password}`, and answers with a bearer `token` |
 | `POST /logout`, `DELETE /me` | anyone signed in | Ends the session, or removes the account |
 | `GET /healthz` | anyone | Says that the server is up |
 
-`GET /rankings` and `GET /revisions` take a `limit`, which is 50 by default and 200 at most. Pass a
-reply's `next` as `from` to get the rest.
+`GET /rankings`, `/queue`, `/revisions` and `/rulings` take a `limit`, which is 50 by default and 200
+at most. Pass a reply's `next` as `from` to get the rest.
 
 A title may have 512 bytes, an alias or a fingerprint 256, and the body of `POST /histories` 4 MiB.
 A page holds 200,000 revisions, and after that a new one gets 409 `page_full`.
 
+A note may have 1,000 bytes. A page holds 10,000 rulings, since each post to it goes through them all,
+and after that a new one gets 409 `rulings_full`. A page that's full of revisions still takes rulings.
+
 Revisions are kept in memory as well as on disk. Each post scores its page afresh, which takes about
 25 ms for a full page, or 150 ms with the longest aliases and fingerprints, so load old revisions
 through `/histories`. A full page that's tangled throughout takes about 150 ms, or 450 ms with the
-longest fields.
+longest fields. A ruling scores its page too, and takes about as long. A read of the queue takes
+under a millisecond with 100,000 pages, as one of the rankings does.
 
 A full page with the longest fields takes about 120 MB, and scoring or reading it takes at least as
 much again. Past three quarters of the memory limit (`STET_MEMORY`, or the machine's), posts and
@@ -180,3 +208,8 @@ Only tested:
   Nothing checks how long a reply takes.
 - That a full page can be posted and read within the server's limits, with one dispute or about
   40,000.
+- That a page with 200,000 revisions and 10,000 rulings can be read, and that a queue of 100,000 pages
+  is listed in order. That takes over a minute, so `stet test` leaves it out. After `stet build`, run:
+
+      PROGRAM=$PWD/tmp/main DATA=$(mktemp -d) PORT=8081 URL=http://127.0.0.1:8081 \
+        stet run slow/limits.stet

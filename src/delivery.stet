@@ -1,20 +1,25 @@
 // Proves that late and repeated posts give the same results. Nothing calls this code.
 part of state
 
-// The rankings show a page's summary, and the moderators' reports are made from its history.
+// The rankings and the queue show a page's summary, and the moderators' reports are made from its
+// history and its decisions.
 pub spec fn State.has_same_results(self, other: State, page: Str) -> Bool {
   @summary(page) == other.summary(page)
     and @stored_sequences(page) == other.stored_sequences(page)
     and @stored_history(page) == other.stored_history(page)
+    and @stored_decisions(page) == other.stored_decisions(page)
 }
 
-// This holds however the revisions reached the two stores.
+// This holds however the revisions reached the two stores, and whenever the rulings came among
+// them.
 pub proof fn same_revisions_give_the_same_results(one: State, other: State, page: Str) {
   require one.is_scored(page), other.is_scored(page), one.has_same_revisions(other, page)
+  require one.has_same_decisions(other, page)
 
   claim one.has_same_results(other, page)
 
   same_revisions_give_the_same_history(one, other, page)
+  same_rulings_give_the_same_decisions(one, other, page)
 }
 
 pub data Post { page: Title, revisions: List<(Sequence, Revision)> }
@@ -31,6 +36,8 @@ fn store_after(posts: [Post]) -> State {
   claim if succeeds {
     result.holds_just(posts) and every page: Text { result.is_scored(page) }
   }
+
+  claim if succeeds { identical(result.rulings, State {}.rulings) }
 
   var state = State {}
   for at, post in posts {

@@ -57,13 +57,14 @@ fn State.sequences(self, page: Str) -> List<Int> {
 }
 
 fn State.history(self, page: Str) -> List<Revision> {
-  claim result == @stored_history(page)
+  claim result == @stored_history(page) and result.size == @revisions.count_in(:under(page))
 
   var history = List<Revision>()
   spec var sequences = List<Int>()
   for row in @revisions.all().under(page) {
     invariant @has_walked(page, sequences, _rest.rows_left())
     invariant history.size == sequences.size
+    invariant history.size + _rest.rows_left().size() == @revisions.count_in(:under(page))
     invariant every at in 0..history.size { @revision(page, sequences[at]) == some(history[at]) }
 
     history.push(row.value())

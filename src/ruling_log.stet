@@ -11,6 +11,19 @@ pub type RulingRefusal = unknown_page | no_dispute | unknown_revision | rulings_
 pub type Filed = added(Int) | repeated(Int)
 
 pub fn State.add_ruling(edit self, page: Title, ruling: Ruling) -> Filed {
+  claim @scores_what_changed(old self) and identical(@revisions, old @revisions)
+
+  // A new ruling is stored under the page's next number, and anything else changes nothing.
+  claim if succeeds and result is :added(number) {
+    number == (old @rulings).count_in(:under(page)) + 1
+      and number == @rulings.count_in(:under(page))
+      and (old @rulings).row((page, number)) is none
+      and @rulings.row((page, number)) == some(ruling)
+      and @rulings.differs_only_at(old @rulings, (page, number))
+  } else {
+    identical(self, old self)
+  }
+
   latest = @rulings.count_under(page)
   if @rulings.get((page, latest)) is some(known) and ruling.repeats(known) {
     return :repeated(latest)
@@ -29,12 +42,76 @@ pub fn State.add_ruling(edit self, page: Title, ruling: Ruling) -> Filed {
   :added(latest + 1)
 }
 
+// A text or a number in a claim may be too large for a key.
+pub spec fn State.decision(self, page: Str, number: Int) -> Decision? {
+  if page.size <= Size.max_items() and Int.min_value() <= number <= Int.max_value() {
+    @rulings.row((page, number))?.decision
+  } else {
+    none
+  }
+}
+
+// `numbers` has the number of each of the page's rulings, from the lowest up, and no others.
+pub spec fn State.lists_numbers(self, page: Str, numbers: [Int]) -> Bool {
+  (every i in 0..numbers.size {
+    every j in 0..i { numbers[j] < numbers[i] }
+  })
+    and (every number in numbers { @decision(page, number) is not none })
+    and every number: Int { @decision(page, number) is none or numbers.has(number) }
+}
+
+pub spec fn State.stored_numbers(self, page: Str) -> [Int] {
+  opaque
+
+  claim @lists_numbers(page, result)
+
+  @rulings.entries().filter(((key, _)) => key.0 == page).map(((key, _)) => key.1)
+}
+
+pub spec fn State.stored_decisions(self, page: Str) -> [Decision] {
+  opaque
+
+  claim result.size == @stored_numbers(page).size
+  claim every at, number in @stored_numbers(page) { @decision(page, number) == some(result[at]) }
+
+  @rulings.entries().filter(((key, _)) => key.0 == page).map(((_, ruling)) => ruling.decision)
+}
+
 fn State.decisions(self, page: Str) -> List<Decision> {
-  @rulings.all().under(page).map(row => row.value().decision)
+  claim result == @stored_decisions(page)
+
+  var decisions = List<Decision>()
+  spec var numbers = List<Int>()
+  for row in @rulings.all().under(page) {
+    invariant @has_walked_rulings(page, numbers, _rest.rows_left())
+    invariant decisions.size == numbers.size
+    invariant every at in 0..decisions.size { @decision(page, numbers[at]) == some(decisions[at]) }
+
+    decisions.push(row.value().decision)
+    spec numbers = numbers + [row.key().1]
+  }
+
+  proof only_one_list_of_numbers(self, page, numbers)
+  decisions
 }
 
 pub fn State.decisions_for(self, page: Str, _moderator: Staff<Text>) -> List<Decision> {
+  claim result == @stored_decisions(page)
+
   @decisions(page)
+}
+
+pub spec fn State.has_same_decisions(self, other: State, page: Str) -> Bool {
+  every number: Int { @decision(page, number) == other.decision(page, number) }
+}
+
+// It doesn't matter who made them, or when.
+pub proof fn same_rulings_give_the_same_decisions(one: State, other: State, page: Str) {
+  require one.has_same_decisions(other, page)
+
+  claim one.stored_decisions(page) == other.stored_decisions(page)
+
+  only_one_list_of_numbers(other, page, one.stored_numbers(page))
 }
 
 // Returns up to `limit` of the page's rulings with their numbers, starting at `from`, or none if

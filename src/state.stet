@@ -8,7 +8,7 @@ import server/store
 import ./disputes { Dispute, Summary, find_disputes, summarize, tally }
 import ./history { NumberedHistory, Revision, Sequence, Title }
 import ./rankings { Wanted, rankings_reply }
-import ./verdicts { Decision, Ruling, find_standings }
+import ./verdicts { Decision, Ruling, find_standings, total_open }
 
 pub type State {
   // The keys keep each page's revisions in sequence, whatever order they arrived in.
@@ -89,7 +89,7 @@ pub fn State.record(edit self, page: Title, posted: [(Sequence, Revision)]) -> S
     every (sequence, revision) in posted { @revisions.row((page, sequence)) == some(revision) }
   }
 
-  claim @only_adds(old self, page, posted)
+  claim @only_adds(old self, page, posted) and identical(@rulings, old @rulings)
 
   claim if succeeds {
     if result == 0 { identical(self, old self) } else { @is_scored(page) }

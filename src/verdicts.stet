@@ -93,6 +93,10 @@ pub spec fn open_in(dispute: Dispute, sequences: [Int], decisions: [Decision]) -
   rounds_left_open(dispute, sequences, verdict_of(decisions, number_in_force(decisions, dispute)))
 }
 
+pub spec fn total_open(disputes: [Dispute], sequences: [Int], decisions: [Decision]) -> Int {
+  disputes.sum(dispute => open_in(dispute, sequences, decisions))
+}
+
 pub spec fn stands_so(
   dispute: Dispute,
   sequences: [Int],
@@ -117,6 +121,8 @@ pub fn find_standings(
   claim every at, dispute in disputes {
     stands_so(dispute, sequences, decisions, result[at].open, result[at].ruling)
   }
+
+  claim result.sum(standing => standing.open) == total_open(disputes, sequences, decisions)
 
   rulings = find_rulings_in_force(decisions)
   disputes.map(dispute => {
@@ -190,6 +196,13 @@ fn InForce.followed_by(self, whole_page: InForce?) -> InForce {
     (:settled(own), :settled(through)) if own >= through => self
     else => later
   }
+}
+
+pub proof fn all_rounds_start_open(disputes: [Dispute], sequences: [Int], decisions: [Decision]) {
+  require decisions.is_empty()
+
+  claim total_open(disputes, sequences, decisions)
+    == disputes.sum(dispute => min(dispute.first.reverts.size, dispute.second.reverts.size))
 }
 
 // Whatever else has been ruled, a pair who were never ignored can't go on fighting unseen.

@@ -26,3 +26,29 @@ proof fn only_one_list_of_sequences(state: State, page: Str, sequences: [Int]) {
 
   claim sequences == state.stored_sequences(page)
 }
+
+// The same two, for a page's rulings.
+spec fn State.has_walked_rulings(
+  self,
+  page: Str,
+  numbers: [Int],
+  left: SpecMap<(Text, Int), Ruling>,
+) -> Bool {
+  (every i in 0..numbers.size {
+    every j in 0..i { numbers[j] < numbers[i] }
+  })
+    and (every done in numbers { @decision(page, done) is not none })
+    and every number: Int {
+      if left.has((page, number)) {
+        every done in numbers { done < number }
+      } else {
+        @decision(page, number) is none or numbers.has(number)
+      }
+    }
+}
+
+proof fn only_one_list_of_numbers(state: State, page: Str, numbers: [Int]) {
+  require state.lists_numbers(page, numbers)
+
+  claim numbers == state.stored_numbers(page)
+}

@@ -4,7 +4,7 @@ import ./disputes { Side, are_in_dispute, find_disputes, is_conflict, lists_its_
 import ./history { NumberedHistory }
 import ./lineage { find_restored, lists_restored, restores, same_text }
 import ./undoing { find_undoers, undoes }
-import ./verdicts { Decision, find_standings }
+import ./verdicts { Decision, find_standings, stands_so, total_open }
 
 // `undid` has just the opponent's edits, though the revert may have undone other people's too.
 pub data RevertReport is Json { sequence: Int, restored: Int, undid: List<Int> }
@@ -103,6 +103,17 @@ pub fn report_disputes(history: NumberedHistory, decisions: [Decision]) -> List<
     result.size == summary.disputes and result.sum(report => report.rounds) == summary.score
   }
 
+  // Each has its own dispute's standing, and they add up to what the queue says of the page.
+  claim if find_disputes(history.revisions) returns disputes {
+    result.sum(report => report.open) == total_open(disputes, history.sequences, decisions)
+      and every report in result {
+        any dispute in disputes {
+          report.is_between(dispute.first.editor, dispute.second.editor)
+            and stands_so(dispute, history.sequences, decisions, report.open, report.ruling)
+        }
+      }
+  }
+
   (restored, undone) = (find_restored(history.revisions), group_undone_edits(history))
   found = find_disputes(history.revisions)
   standings = find_standings(found, history.sequences, decisions)
@@ -112,10 +123,14 @@ pub fn report_disputes(history: NumberedHistory, decisions: [Decision]) -> List<
     invariant every i in 0..at {
       describes_dispute(history, reports[i])
         and reports[i].is_between(found[i].first.editor, found[i].second.editor)
+        and reports[i].open == standings[i].open
+        and reports[i].ruling == standings[i].ruling
     }
 
     invariant reports.sum(report => report.rounds)
       == found[..at].sum(done => min(done.first.reverts.size, done.second.reverts.size))
+
+    invariant reports.sum(report => report.open) == standings[..at].sum(done => done.open)
 
     first = report_side(history, restored, undone, dispute.first, dispute.second.editor)
     second = report_side(history, restored, undone, dispute.second, dispute.first.editor)

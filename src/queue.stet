@@ -16,6 +16,13 @@ fn list_queue(moderator: Staff<Text>, request: Request, wanted: Wanted) -> Queue
 }
 
 fn queue_reply(state: State, wanted: Wanted, moderator: Staff<Text>) -> Queue {
+  // Each page is shown with its own summary.
+  claim every queued in result.pages {
+    state.summary(queued.page) is some(summary)
+      and queued.open == summary.score - summary.closed
+      and queued.score == summary.score
+  }
+
   found = state.queue(wanted.from, wanted.limit, moderator)
   pages = found.items.map(((page, summary)) => QueuedPage {
     page,

@@ -2,9 +2,9 @@
 // read. Nothing calls this code.
 part of state
 
-// Only the revisions have aliases, and replacing them all makes no difference to the reply.
-// `fails nothing` rules out a refusal that depends on them. The summaries are made from them, and
-// renaming.stet covers that.
+// Only the revisions and the rulings have aliases, and replacing them all makes no difference to
+// the reply. `fails nothing` rules out a refusal that depends on them. The summaries are made from
+// them, and renaming.stet covers that, apart from the closed rounds, which the reply doesn't show.
 pub fn rankings_ignore_the_revisions(
   edit state: State,
   other: State,
@@ -14,5 +14,6 @@ pub fn rankings_ignore_the_revisions(
 
   before = rankings_reply(state, wanted)
   state.revisions = copy other.revisions
+  state.rulings = copy other.rulings
   proof_only(identical(before, rankings_reply(state, wanted)))
 }

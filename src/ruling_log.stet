@@ -10,6 +10,16 @@ pub type RulingRefusal = unknown_page | no_dispute | unknown_revision | rulings_
 // Each has the ruling's number.
 pub type Filed = added(Int) | repeated(Int)
 
+// The decision's pair are in a dispute in `history`, or if it names none, some pair are.
+pub spec fn finds_a_dispute(decision: Decision, history: [Revision]) -> Bool {
+  match decision.editors {
+    some(pair) => are_in_dispute(history, pair.first, pair.second)
+    none => any one: Text {
+      any other: Text { are_in_dispute(history, one, other) }
+    }
+  }
+}
+
 pub fn State.add_ruling(edit self, page: Title, ruling: Ruling) -> Filed {
   claim @scores_what_changed(old self) and identical(@revisions, old @revisions)
 
@@ -22,6 +32,38 @@ pub fn State.add_ruling(edit self, page: Title, ruling: Ruling) -> Filed {
       and @rulings.differs_only_at(old @rulings, (page, number))
   } else {
     identical(self, old self)
+  }
+
+  // It's a repeat, or is refused, for these reasons alone. The limit is the one that README.md
+  // gives.
+  claim {
+    count = (old @rulings).count_in(:under(page))
+    if (old @rulings).row((page, count)) is some(last)
+        and last.decision == ruling.decision
+        and last.note == ruling.note
+        and last.member_id == ruling.member_id {
+      succeeds and result is :repeated(number) and number == count
+    } else if (old self).stored_history(page).is_empty() {
+      fails RulingRefusal.unknown_page
+    } else if not finds_a_dispute(ruling.decision, (old self).stored_history(page)) {
+      fails RulingRefusal.no_dispute
+    } else if ruling.decision.verdict is :settled(through)
+        and (old self).revision(page, through) is none {
+      fails RulingRefusal.unknown_revision
+    } else if count >= 10_000 {
+      fails RulingRefusal.rulings_full
+    } else {
+      succeeds and result is :added(_)
+    }
+  }
+
+  // Nothing that the rankings show of any page changes.
+  claim if (old self).is_scored(page) {
+    every title: Text {
+      @summary(title)?.score == (old self).summary(title)?.score
+        and @summary(title)?.disputes == (old self).summary(title)?.disputes
+        and @summary(title)?.revisions == (old self).summary(title)?.revisions
+    }
   }
 
   latest = @rulings.count_under(page)

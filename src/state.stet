@@ -5,7 +5,7 @@ import server/http { Staff }
 import server/rules
 import server/saved_state { Tx }
 import server/store
-import ./disputes { Dispute, Summary, find_disputes, summarize, tally }
+import ./disputes { Dispute, Summary, are_in_dispute, find_disputes, summarize, tally }
 import ./history { NumberedHistory, Revision, Sequence, Title }
 import ./rankings { Wanted, rankings_reply }
 import ./verdicts { Decision, Ruling, find_standings, total_open }

@@ -41,6 +41,7 @@ fn store_after(posts: [Post]) -> State {
 
   var state = State {}
   for at, post in posts {
+    // The store has the posts so far, and nothing else.
     invariant state.holds_just(posts[..at])
 
     // A new store is scored, and each post keeps it so.

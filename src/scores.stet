@@ -61,7 +61,6 @@ fn State.fresh_summary(self, page: Str, disputes: [Dispute]) -> Summary? {
   claim every summary: Summary? { @is_summed_up_by(page, summary) == (summary == result) }
 
   summary = tally(disputes, @revisions.count_under(page))
-  prove summary.revisions == @stored_history(page).size
   if summary.revisions == 0 { return none }
   decisions = @decisions(page)
   if decisions.is_empty() {

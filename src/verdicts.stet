@@ -235,8 +235,6 @@ pub proof fn a_ruling_leaves_other_pairs_alone(
   require not latest.covers(dispute)
 
   claim open_in(dispute, sequences, decisions + [latest]) == open_in(dispute, sequences, decisions)
-
-  later_decisions_change_no_earlier_step(decisions, latest, decisions.size, dispute)
 }
 
 pub proof fn settling_a_page_opens_no_round(
@@ -248,6 +246,4 @@ pub proof fn settling_a_page_opens_no_round(
   require latest.editors is none
 
   claim open_in(dispute, sequences, decisions + [latest]) <= open_in(dispute, sequences, decisions)
-
-  later_decisions_change_no_earlier_step(decisions, latest, decisions.size, dispute)
 }

@@ -1,4 +1,4 @@
-// Terms and lemmas for the claims about the rulings in force.
+// Terms for the proof that one pass from the latest ruling back finds those in force.
 part of verdicts
 
 // `ruling` is the decision with this number, or none if that's 0.
@@ -22,16 +22,4 @@ spec fn overruled(decisions: [Decision], number: Int, whole_page: InForce?) -> I
     (some(:settled(own)), :settled(through)) if own >= through => number
     else => later.number
   }
-}
-
-proof fn later_decisions_change_no_earlier_step(
-  decisions: [Decision],
-  latest: Decision,
-  end: Int,
-  dispute: Dispute,
-) {
-  require 0 <= end <= decisions.size
-
-  claim latest_to_apply(decisions + [latest], end, dispute.first.editor, dispute.second.editor)
-    == latest_to_apply(decisions, end, dispute.first.editor, dispute.second.editor)
 }

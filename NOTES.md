@@ -49,6 +49,7 @@ None.
 - A revert of several people's edits counts once against each of them, apart from its own editor.
 - Every page that has a revision is ranked, even with a score of 0. Ties go by title.
 - A page whose score changes while someone is paging through the rankings may be shown twice, or missed.
+  The same goes for its open rounds and the queue.
 - If stored scores need correcting and that can't be saved, the server doesn't start.
 - Anyone may sign up. A feed's token can't read anything, and no member can post a revision.
 - An admin is also a moderator, and can't be dismissed.

@@ -159,8 +159,9 @@ Proved, for any history of a page:
 - Two editors are in a dispute only if each has brought back a text that was last on the page before
   a change by the other. So an editor who only goes back past their own changes is in none. Nor is
   one who never goes back to an earlier text, however often others clean up after them.
-- An editor whom the rules above count as undoing only their own edits is in no dispute. That's the
-  program's reading of the history, and "Tangled histories" shows how it can be wrong.
+- An editor whom the rules above count as undoing only their own edits is in no dispute. Nor is a
+  cleaner in one with someone who's never counted as undoing them back. That's the program's reading
+  of the history, and "Tangled histories" shows how it can be wrong.
 - The score is the sum of the rounds, and is above 0 just when the page has a dispute. The counts of
   disputes and revisions are exact.
 - Moderators get each dispute once, longest first. Each side has its reverts in order, with the
@@ -169,26 +170,45 @@ Proved, for any history of a page:
 - Moderators get the revisions from `from` on, up to `limit`, each with what it restored and what
   undid it. `next` is the first that didn't fit.
 
+Proved, for any rulings on a page:
+- Each dispute that moderators get has the ruling in force and the open rounds that the rules above
+  give it. Those are never below 0 or more than its rounds, and with no rulings they're all of them.
+- A dispute has an open round if its pair were never ignored, and each side has a revert that's
+  numbered after every settlement of that pair or of the page.
+- A ruling on one pair changes no other pair's open rounds, and settling a whole page opens none.
+
 Proved of the stored data:
-- No route changes or removes a revision. That's also checked at each change.
+- No route changes or removes a revision or a ruling, and a page's rulings are numbered in the order
+  that they're added. That's also checked at each change.
 - The history that's scored, and that moderators read, is all of the page's stored revisions, in
   sequence, and no other page's.
 - Recording a post is refused just if it contradicts the page or itself, or would take the page over
   200,000 revisions. Otherwise all of its revisions are stored, no others are, and `added` counts
   the new ones.
-- Any change to a page's revisions or ranking, by a route or at startup, leaves it with the score and
-  counts that its whole history gives. So in a store that this release began, the ranked pages are
-  just those with a revision, and every score is right. The count of revisions is also checked at
-  each change, but the score isn't.
+- A ruling is a repeat just if the page's latest has the same editors, verdict, `through`, note and
+  account. Otherwise it's refused for the reasons under "Routes" alone, in that order, or stored under
+  the next number. A repeat or a refusal changes nothing.
+- Any change to a page's revisions, rulings or ranking, by a route or at startup, leaves it with the
+  score and counts that its whole history gives, and with the sum of its disputes' open rounds. So in
+  a store that this release began, the ranked pages are just those with a revision, and every score
+  and count of open rounds is right. The count of revisions is also checked at each change, but the
+  others aren't.
+- A ruling changes no revision. On a page whose score is right, it changes no score, and no count of
+  disputes or revisions.
 - The same revisions give the same scores and histories, in any order or batches and with any
-  repeats, as long as no post is refused.
-- The search at startup finds just the ranked pages whose score or counts are wrong, and correcting a
-  batch of them makes each right. It trusts that earlier releases ranked every page that they stored.
-- Each page in the rankings is shown with its own stored score and counts.
+  repeats, as long as no post is refused. With the same rulings in the same order, they give the same
+  open rounds too, whenever those rulings came.
+- The search at startup finds just the ranked pages whose score, counts or open rounds are wrong, and
+  correcting a batch of them makes each right. It trusts that earlier releases ranked every page that
+  they stored.
+- Each page in the rankings or the queue is shown with its own stored numbers. Which pages the queue
+  lists is only tested.
 
 Proved about aliases:
-- The reply to `GET /rankings` doesn't depend on the stored revisions, other than by the pages' stored
-  scores and counts. Those stay the same however the editors are renamed.
+- The reply to `GET /rankings` doesn't depend on the stored revisions or rulings, other than by the
+  pages' stored scores, counts and open rounds. The scores and counts stay the same however the editors
+  are renamed, and the reply shows just those. That open rounds don't affect its order or its `next`
+  is only tested.
 
 The proofs take the store's own code on trust. They cover the calls that return, so they don't rule
 out a panic, or running out of time or memory. They start once a request has been read, and stop
@@ -197,17 +217,22 @@ before its reply is turned into JSON.
 Only tested:
 - That each handler passes its request to the proved code, and sends its answer with the right status.
   The replies are compared with a plain model, after late, repeated and refused posts.
-- That simultaneous posts give the same results, and that malformed ones are refused.
+- That simultaneous posts give the same results, that simultaneous rulings are each numbered once, and
+  that malformed ones are refused.
 - That interleaved pairs get the rounds that they fought, including where a change takes several saves.
 - That a start saves every batch of corrections before it serves, or else exits.
-- That an acknowledged revision survives crashes and disk faults, and a post is saved whole or not at
-  all.
+- That an acknowledged revision or ruling survives crashes and disk faults, and a post is saved whole
+  or not at all.
 - The order of the rankings, and that paging through them reaches every page.
+- That the queue lists just the pages with open rounds, in order, including those that an earlier
+  release stored.
+- The list of a page's rulings, its paging, and that a ruling keeps its moderator's name.
+- That no reply to a stranger, a reader or a feed depends on a ruling.
 - Who may use each route, and that no other reply to a stranger, a reader or a feed depends on an
   alias. The exception is that a feed which guesses a whole revision is told that it's a repeat.
   Nothing checks how long a reply takes.
-- That a full page can be posted and read within the server's limits, with one dispute or about
-  40,000.
+- That a full page can be posted, ruled on and read within the server's limits, with one dispute or
+  about 40,000.
 - That a page with 200,000 revisions and 10,000 rulings can be read, and that a queue of 100,000 pages
   is listed in order. That takes over a minute, so `stet test` leaves it out. After `stet build`, run:
 

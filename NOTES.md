@@ -1,7 +1,9 @@
 # Notes
 
 ## Open questions
-None.
+- Should members who aren't moderators be able to narrow the rankings to an editor? Anyone signed in
+  may read the rankings, and the ticket doesn't say who may pass `editor`. But that list shows who is
+  on a side, which rule 6 keeps to moderators. So other members get 403, whatever the alias is.
 
 ## Rules that must always hold
 1. Going back past only my own changes never counts as conflict. Nor does withdrawing or remaking my
@@ -29,6 +31,10 @@ None.
     queue, however late or often the revisions arrive.
 13. An acknowledged ruling is never lost or rewritten, and changes no score, no evidence and no reply
     to anyone but moderators.
+14. An editor's list has just the pages where they're a side in a dispute, each once, whatever has
+    been ruled, and however late or often the revisions arrive.
+15. Without `editor`, the rankings' order and `next` depend on nothing stored but the pages' titles,
+    scores and counts.
 
 ## Other rules
 - A withdrawal may count if its editor has also just undone someone, or been undone, since a real
@@ -49,7 +55,8 @@ None.
 - A revert of several people's edits counts once against each of them, apart from its own editor.
 - Every page that has a revision is ranked, even with a score of 0. Ties go by title.
 - A page whose score changes while someone is paging through the rankings may be shown twice, or missed.
-  The same goes for its open rounds and the queue.
+  The same goes for an editor's list, and for its open rounds and the queue.
+- An empty or overlong `editor` gets 400 from any member, even one who'd otherwise get 403.
 - If stored scores need correcting and that can't be saved, the server doesn't start.
 - Anyone may sign up. A feed's token can't read anything, and no member can post a revision.
 - An admin is also a moderator, and can't be dismissed.

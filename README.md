@@ -137,7 +137,7 @@ much again. Past three quarters of the memory limit (`STET_MEMORY`, or the machi
 moderators' reads of long pages get 503 or 507, and the rankings still work.
 
 Each start scores every page before it serves, and corrects any score that an earlier release saved
-by other rules.
+by other rules. Take a backup before an upgrade, since an earlier release refuses this one's data.
 
 ## What's proved, and what's tested
 Proved, for any history of a page:
@@ -205,10 +205,8 @@ Proved of the stored data:
   lists is only tested.
 
 Proved about aliases:
-- The reply to `GET /rankings` doesn't depend on the stored revisions or rulings, other than by the
-  pages' stored scores, counts and open rounds. The scores and counts stay the same however the editors
-  are renamed, and the reply shows just those. That open rounds don't affect its order or its `next`
-  is only tested.
+- The reply to `GET /rankings`, with its order and its `next`, depends on nothing stored but the pages'
+  titles, scores and counts. Those stay the same however the editors are renamed.
 
 The proofs take the store's own code on trust. They cover the calls that return, so they don't rule
 out a panic, or running out of time or memory. They start once a request has been read, and stop

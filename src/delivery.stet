@@ -1,10 +1,10 @@
 // Proves that late and repeated posts give the same results. Nothing calls this code.
 part of state
 
-// The rankings and the queue show a page's summary, and the moderators' reports are made from its
+// The rankings and the queue show a page's scores, and the moderators' reports are made from its
 // history and its decisions.
 pub spec fn State.has_same_results(self, other: State, page: Str) -> Bool {
-  @summary(page) == other.summary(page)
+  @has_same_scores(other, page)
     and @stored_sequences(page) == other.stored_sequences(page)
     and @stored_history(page) == other.stored_history(page)
     and @stored_decisions(page) == other.stored_decisions(page)

@@ -1,4 +1,5 @@
 // Finds the editors who keep undoing each other on a page, and scores the page by that.
+import server/store
 import ./history { Revision }
 import ./lineage { restores }
 import ./tangles { is_change_by, keeps_to_own_part }
@@ -189,14 +190,10 @@ proof fn two_reverts_are_repeated(
   }
 }
 
-// All that the rankings and the queue say about a page. It names nobody. `closed` is how many of
-// the score's rounds rulings have closed, so a page that was saved before there were rulings is all
-// open.
-pub data Summary { score: Int, disputes: Size, revisions: Size, closed: Int = 0 }
+// All that the rankings say about a page. It names nobody, and rulings have no bearing on it.
+pub data Summary { score: Int, disputes: Size, revisions: Size }
+pub Summary is store.Row { removed = ["closed"] }
 
-pub fn Summary.open(self) -> Int { @score - @closed }
-
-// Returns the summary of a page that has no rulings.
 pub fn summarize(history: [Revision]) -> Summary {
   claim result.score == find_disputes(history)
     .sum(dispute => min(dispute.first.reverts.size, dispute.second.reverts.size))

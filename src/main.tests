@@ -874,6 +874,30 @@ test "data from the first release is ranked by today's rules, even if a start is
   })
 }
 
+// The release that brought rulings saved this, with the open rounds inside each page's summary. Ann
+// and Bo fight on all five pages, and are ignored on Rice and Oats. Di and Ed are settled on Rice,
+// where Fay and Gus fight too.
+const rulings_release_data = embed "rulings_release_data/"
+
+fn write_rulings_release_data() {
+  scenarios.kill()
+  for (name, contents) in rulings_release_data { scenarios.write_file("old/{name}", contents) }
+}
+
+test "data from the release that brought rulings keeps its queue, even if a start is cut short"
+    with scenarios {
+  with_server(() => {
+    write_rulings_release_data()
+    simulate(() => start(["DATA=old"]))
+    expect queued(log_in("boss")) == [
+      "Tea: open 5, score 5",
+      "Milk: open 2, score 2",
+      "Rice: open 2, score 6",
+      "Salt: open 1, score 4",
+    ]
+  })
+}
+
 test "the server doesn't start until it can save its corrections" with scenarios {
   with_server(() => {
     scenarios.kill()

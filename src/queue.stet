@@ -16,18 +16,18 @@ fn list_queue(moderator: Staff<Text>, request: Request, wanted: Wanted) -> Queue
 }
 
 fn queue_reply(state: State, wanted: Wanted, moderator: Staff<Text>) -> Queue {
-  // Each page is shown with its own summary.
+  // Each page is shown with its own numbers.
   claim every queued in result.pages {
     state.summary(queued.page) is some(summary)
-      and queued.open == summary.score - summary.closed
+      and queued.open == state.open(queued.page)
       and queued.score == summary.score
   }
 
   found = state.queue(wanted.from, wanted.limit, moderator)
-  pages = found.items.map(((page, summary)) => QueuedPage {
+  pages = found.items.map(((page, open)) => QueuedPage {
     page,
-    open: summary.open(),
-    score: summary.score,
+    open,
+    score: state.summary_of(page).score,
   })
 
   Queue { pages, next: found.next }

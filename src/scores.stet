@@ -5,36 +5,51 @@ pub spec fn State.summary(self, page: Str) -> Summary? {
   if page.size <= Size.max_items() { @summaries.row(page) } else { none }
 }
 
-// The page is ranked just if it has a revision, and then by what its whole history and its rulings
-// give.
-pub spec fn State.is_scored(self, page: Str) -> Bool { @is_summed_up_by(page, @summary(page)) }
+pub spec fn State.open(self, page: Str) -> Int {
+  if page.size <= Size.max_items() and @open_rounds.row(page) is some(open) { open } else { 0 }
+}
 
-pub spec fn State.is_summed_up_by(self, page: Str, summary: Summary?) -> Bool {
-  is_summary_of(summary, @stored_history(page), @stored_sequences(page), @stored_decisions(page))
+// The page is ranked just if it has a revision, and then by what its whole history gives. Its open
+// rounds are those that its rulings leave.
+pub spec fn State.is_scored(self, page: Str) -> Bool {
+  is_summary_of(@summary(page), @stored_history(page)) and @leaves_open(page, @open(page))
 }
 
 // `summarize` can't take a claim's list, which has no size limit, so it's given an equal one.
-pub spec fn is_summary_of(
-  summary: Summary?,
+pub spec fn is_summary_of(summary: Summary?, stored: [Revision]) -> Bool {
+  found = summary else return stored.is_empty()
+  not stored.is_empty() and any history: List<Revision> {
+    history == stored and summarize(history) returns _ and summarize(history) == found
+  }
+}
+
+pub spec fn State.leaves_open(self, page: Str, open: Int) -> Bool {
+  is_open_count(open, @stored_history(page), @stored_sequences(page), @stored_decisions(page))
+}
+
+pub spec fn is_open_count(
+  open: Int,
   stored: [Revision],
   sequences: [Int],
   decisions: [Decision],
 ) -> Bool {
-  found = summary else return stored.is_empty()
-  not stored.is_empty() and any history: List<Revision> {
+  if stored.is_empty() { return open == 0 }
+  any history: List<Revision> {
     history == stored
-      and summarize(history) returns _
-      and summarize(history) == Summary { ..found, closed: 0 }
       and find_disputes(history) returns _
-      and found.score - found.closed == total_open(find_disputes(history), sequences, decisions)
+      and open == total_open(find_disputes(history), sequences, decisions)
   }
 }
 
-// Each page is scored, unless its revisions, its rulings and its summary are as they were `before`.
+pub spec fn State.has_same_scores(self, other: State, page: Str) -> Bool {
+  @summary(page) == other.summary(page) and @open(page) == other.open(page)
+}
+
+// Each page is scored, unless its revisions, its rulings and its scores are as they were `before`.
 pub spec fn State.scores_what_changed(self, before: State) -> Bool {
   every page: Text {
     @is_scored(page)
-      or (@summary(page) == before.summary(page)
+      or (@has_same_scores(before, page)
         and @has_same_revisions(before, page)
         and @has_same_decisions(before, page))
   }
@@ -58,33 +73,54 @@ fn State.disputes(self, page: Str) -> List<Dispute> {
 
 fn State.fresh_summary(self, page: Str, disputes: [Dispute]) -> Summary? {
   proved require @has_disputes(page, disputes)
-  claim every summary: Summary? { @is_summed_up_by(page, summary) == (summary == result) }
+  claim every summary: Summary? {
+    is_summary_of(summary, @stored_history(page)) == (summary == result)
+  }
 
-  summary = tally(disputes, @revisions.count_under(page))
-  if summary.revisions == 0 { return none }
+  revisions = @revisions.count_under(page)
+  if revisions == 0 { none } else { tally(disputes, revisions) }
+}
+
+fn State.fresh_open_rounds(self, page: Str, disputes: [Dispute]) -> OpenRounds? {
+  proved require @has_disputes(page, disputes)
+  claim every open: Int { @leaves_open(page, open) == (open == (result else 0)) }
+
   decisions = @decisions(page)
   if decisions.is_empty() {
     proof verdicts.all_rounds_start_open(disputes, @stored_sequences(page), decisions)
-    return summary  // This saves a second walk of the revisions.
+
+    // This saves a second walk of the revisions.
+    return OpenRounds.of(disputes.sum(dispute => dispute.rounds()))
   }
 
-  open = find_standings(disputes, @sequences(page), decisions).sum(standing => standing.open)
-  Summary { ..summary, closed: summary.score - open }
+  OpenRounds.of(find_standings(disputes, @sequences(page), decisions).sum(it => it.open))
 }
 
-// This is the only writer of summaries.
+// This is the only writer of summaries and open rounds.
 fn State.rescore(edit self, page: Str, disputes: [Dispute]) {
   proved require @has_disputes(page, disputes)
   claim @is_scored(page)
   claim identical(@revisions, old @revisions) and identical(@rulings, old @rulings)
-  claim every other: Text {
-    other == page or @summary(other) == (old self).summary(other)
-  }
+  claim every other: Text { other == page or @has_same_scores(old self, other) }
 
-  match @fresh_summary(page, disputes) {
+  (fresh_summary, fresh_open) = (@fresh_summary(page, disputes), @fresh_open_rounds(page, disputes))
+  match fresh_summary {
     some(summary) => @summaries.put(page, summary)
     none => @summaries.remove(page)
   }
+
+  match fresh_open {
+    some(open) => @open_rounds.put(page, open)
+    none => @open_rounds.remove(page)
+  }
+}
+
+fn State.needs_rescoring(self, page: Str) -> Bool {
+  claim result == not @is_scored(page)
+
+  disputes = @disputes(page)
+  @summaries.get(page) != @fresh_summary(page, disputes)
+    or @open_rounds.get(page) != @fresh_open_rounds(page, disputes)
 }
 
 // The stored scores may come from a release with other rules, so call this before serving. It can
@@ -111,9 +147,7 @@ fn State.misscored_pages(self) -> List<Text> {
         == (@summary(page) is not none and not _rest.rows_left().has(page) and not @is_scored(page))
     }
 
-    if @fresh_summary(row.key(), @disputes(row.key())) != some(row.value()) {
-      pages.push(row.key())
-    }
+    if @needs_rescoring(row.key()) { pages.push(row.key()) }
   }
 
   pages

@@ -14,9 +14,12 @@ pub type State {
   // The keys keep each page's revisions in sequence, whatever order they arrived in.
   revisions: store.Table<(Text, Int), Revision> = store.Table(),
 
-  // Each of these is worked out afresh from its page's whole history and rulings, so a late
-  // revision needs no special handling.
+  // Each of these is worked out afresh from its page's whole history, so a late revision needs no
+  // special handling. Any member may read them, so they hold nothing that's only for moderators.
   summaries: store.Table<Text, Summary, store.InMemory, SummaryIndexes> = store.Table(),
+
+  // These are worked out along with the summaries, for the pages that have any.
+  open_rounds: store.Table<Text, OpenRounds, store.InMemory, OpenRoundsIndexes> = store.Table(),
 
   // Each page's rulings are numbered from 1.
   rulings: store.Table<(Text, Int), Ruling> = store.Table(),
@@ -24,13 +27,18 @@ pub type State {
 
 pub State is store.Tables
 
-data SummaryIndexes { rank: store.Index<(Int, Text)>, queue: store.Index<(Int, Text)> }
+data SummaryIndexes { rank: store.Index<(Int, Text)> }
 
 SummaryIndexes is store.Indexes<Text, Summary> {
-  fn add_keys(edit self, page: Text, summary: Summary) {
-    @rank.add((-summary.score, page))
-    if summary.open() > 0 { @queue.add((-summary.open(), page)) }
-  }
+  fn add_keys(edit self, page: Text, summary: Summary) { @rank.add((-summary.score, page)) }
+}
+
+type OpenRounds = Int where it > 0
+
+data OpenRoundsIndexes { queue: store.Index<(Int, Text)> }
+
+OpenRoundsIndexes is store.Indexes<Text, OpenRounds> {
+  fn add_keys(edit self, page: Text, open: OpenRounds) { @queue.add((-open, page)) }
 }
 
 pub const database = saved_state.Database<State>.new()
@@ -138,14 +146,20 @@ pub fn State.rankings(self, cursor: Str, limit: Int) -> store.Page<(Text, Summar
   @summaries.all_by(it => it.rank).page(cursor, limit, (page, summary) => some((page, summary)))
 }
 
-// Lists the pages that have open rounds, from the most down, and by title where they tie.
+// Lists the pages that have open rounds, each with how many, from the most down, and by title where
+// they tie.
 pub fn State.queue(
   self,
   cursor: Str,
   limit: Int,
   _moderator: Staff<Text>,
-) -> store.Page<(Text, Summary)> {
-  @summaries.all_by(it => it.queue).page(cursor, limit, (page, summary) => some((page, summary)))
+) -> store.Page<(Text, Int)> {
+  @open_rounds.all_by(it => it.queue).page(cursor, limit, (page, open) => some((page, Int(open))))
+}
+
+// Call this for a page that's known to have a dispute.
+pub fn State.summary_of(self, page: Str) -> Summary {
+  @summaries.get(page) else panic("a page with a dispute isn't ranked")
 }
 
 pub State is saved_state.Stored {
@@ -153,7 +167,7 @@ pub State is saved_state.Stored {
 
   fn rules(before: State, after: State, edit tx: Tx) {
     // A new table won't compile until it's listed here.
-    State { revisions, summaries, rulings } = after
+    State { revisions, summaries, open_rounds: _, rulings } = after
 
     is_only_added_to = revisions.all_old_rows(before.revisions, _ => false)
     kept_revisions = tx.keeps_rule("a revision is never changed or removed", is_only_added_to)

@@ -86,7 +86,6 @@ test "a summary is corrected whichever part of it is wrong" {
     Summary { ..right, score: 2 },
     Summary { ..right, disputes: 1 },
     Summary { ..right, revisions: 2 },
-    Summary { ..right, closed: 1 },
   )
   state.summaries.put("Tea", wrong)
   state.summaries.put("Coffee", wrong)
@@ -98,10 +97,21 @@ test "a summary is corrected whichever part of it is wrong" {
 test "correcting a page's score goes by its rulings" {
   var state = state_with_war()
   _ = state.add_ruling("Tea", settlement(3))
-  state.summaries.put("Tea", Summary { score: 7, disputes: 1, revisions: 6, closed: 7 })
+  state.summaries.put("Tea", Summary { score: 7, disputes: 1, revisions: 6 })
+  state.open_rounds.remove("Tea")
 
   state.correct_scores(state.misscored_pages())
-  expect state.summaries.get("Tea") == Summary { score: 2, disputes: 1, revisions: 6, closed: 1 }
+  expect state.summaries.get("Tea") == Summary { score: 2, disputes: 1, revisions: 6 }
+  expect state.open_rounds.get("Tea") == 1
+}
+
+test "open rounds are corrected even if the summary is right" {
+  var state = state_with_war()
+  _ = state.record("Calm", [(1, by_ann)])
+  state.open_rounds.put(each("Tea", "Calm"), 1)
+
+  state.correct_scores(state.misscored_pages())
+  expect state.open_rounds.all().to_list() == [("Tea", 2)]
 }
 
 test "revisions in any order, and with repeats, rank as the model does" (seed: u64) {

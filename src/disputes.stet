@@ -37,6 +37,10 @@ pub spec fn are_in_dispute(history: [Revision], one: Str, other: Str) -> Bool {
   undoes_repeatedly(history, one, other) and undoes_repeatedly(history, other, one)
 }
 
+pub spec fn is_in_a_dispute(history: [Revision], editor: Str) -> Bool {
+  any opponent: Text { are_in_dispute(history, editor, opponent) }
+}
+
 pub spec fn lists_its_reverts(history: [Revision], side: Side, opponent: Str) -> Bool {
   every revert: Size {
     side.reverts.has(revert) == is_conflict(history, revert, side.editor, opponent)
@@ -188,6 +192,16 @@ proof fn two_reverts_are_repeated(
       and is_conflict(history, a, editor, opponent)
       and is_conflict(history, b, editor, opponent)
   }
+}
+
+pub fn find_sides(disputes: [Dispute]) -> Set<Str> {
+  var editors = Set<Str>()
+  for dispute in disputes {
+    editors.add(dispute.first.editor)
+    editors.add(dispute.second.editor)
+  }
+
+  editors
 }
 
 // All that the rankings say about a page. It names nobody, and rulings have no bearing on it.

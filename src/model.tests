@@ -107,6 +107,18 @@ pub fn rounds(history: [Revision]) -> List<Int> {
   found
 }
 
+// Returns the editors who are a side in at least one dispute, in order.
+pub fn sides(history: [Revision]) -> List<Text> {
+  editors = Set.of<Text>(history.map(revision => revision.editor)).keys().sorted()
+  editors.filter(
+    one => editors.any(
+      other => one != other
+        and reverts_of(history, one, other).size >= 2
+        and reverts_of(history, other, one).size >= 2
+    )
+  )
+}
+
 pub fn open_rounds(history: [Revision], sequences: [Int], decisions: [Decision]) -> Int {
   editors = Set.of(history.map(revision => revision.editor)).keys()
   var open = 0

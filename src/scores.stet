@@ -1,6 +1,8 @@
 // Keeps each page's stored score in step with its history and its rulings.
 part of state
 
+const max_batch_pages = 1_000
+
 pub spec fn State.summary(self, page: Str) -> Summary? {
   if page.size <= Size.max_items() { @summaries.row(page) } else { none }
 }
@@ -9,10 +11,12 @@ pub spec fn State.open(self, page: Str) -> Int {
   if page.size <= Size.max_items() and @open_rounds.row(page) is some(open) { open } else { 0 }
 }
 
-// The page is ranked just if it has a revision, and then by what its whole history gives. Its open
-// rounds are those that its rulings leave.
+// The page is ranked just if it has a revision, and then by what its whole history gives. Its sides
+// are those of its disputes, and its open rounds are those that its rulings leave.
 pub spec fn State.is_scored(self, page: Str) -> Bool {
-  is_summary_of(@summary(page), @stored_history(page)) and @leaves_open(page, @open(page))
+  is_summary_of(@summary(page), @stored_history(page))
+    and @has_right_sides(page)
+    and @leaves_open(page, @open(page))
 }
 
 // `summarize` can't take a claim's list, which has no size limit, so it's given an equal one.
@@ -42,7 +46,9 @@ pub spec fn is_open_count(
 }
 
 pub spec fn State.has_same_scores(self, other: State, page: Str) -> Bool {
-  @summary(page) == other.summary(page) and @open(page) == other.open(page)
+  @summary(page) == other.summary(page)
+    and @open(page) == other.open(page)
+    and @has_same_sides(other, page)
 }
 
 // Each page is scored, unless its revisions, its rulings and its scores are as they were `before`.
@@ -96,7 +102,7 @@ fn State.fresh_open_rounds(self, page: Str, disputes: [Dispute]) -> OpenRounds? 
   OpenRounds.of(find_standings(disputes, @sequences(page), decisions).sum(it => it.open))
 }
 
-// This is the only writer of summaries and open rounds.
+// This is the only writer of summaries, open rounds and sides.
 fn State.rescore(edit self, page: Str, disputes: [Dispute]) {
   proved require @has_disputes(page, disputes)
   claim @is_scored(page)
@@ -113,6 +119,8 @@ fn State.rescore(edit self, page: Str, disputes: [Dispute]) {
     some(open) => @open_rounds.put(page, open)
     none => @open_rounds.remove(page)
   }
+
+  @update_sides(page, disputes)
 }
 
 fn State.needs_rescoring(self, page: Str) -> Bool {
@@ -121,18 +129,38 @@ fn State.needs_rescoring(self, page: Str) -> Bool {
   disputes = @disputes(page)
   @summaries.get(page) != @fresh_summary(page, disputes)
     or @open_rounds.get(page) != @fresh_open_rounds(page, disputes)
+    or not @side_changes(page, disputes).is_empty()
 }
 
 // The stored scores may come from a release with other rules, so call this before serving. It can
 // be cut short and run again, and needs no disk space if the scores are right.
 pub fn correct_stored_scores() {
-  pages = database.state().misscored_pages()
-  for batch in pages.chunks(1_000) {
+  batches = database.state().batches_to_correct()
+  for batch in batches {
     database.change(rules.no_caller(), (state, tx) => {
       tx.allow_when_full()
       state.correct_scores(batch)
     })
   }
+}
+
+// A change may edit only so many index keys, and the sides of one full page can take most of those.
+// So a batch has no more revisions than such a page.
+fn State.batches_to_correct(self) -> List<List<Text>> {
+  var batches = List<List<Text>>(), batch = List<Text>(), batch_revisions = 0
+  for page in @misscored_pages() {
+    revisions = @revisions.count_under(page)
+    if batch.size == max_batch_pages or batch_revisions + revisions > max_page_revisions {
+      batches.push(replace(edit batch, []))
+      batch_revisions = 0
+    }
+
+    batch.push(page)
+    batch_revisions += revisions
+  }
+
+  if not batch.is_empty() { batches.push(batch) }
+  batches
 }
 
 fn State.misscored_pages(self) -> List<Text> {

@@ -1,11 +1,14 @@
 // The stored data, and the rules that every change to it follows.
-part pages, scores, ruling_log, delivery, privacy, proofs/state
+part pages, scores, sides, ruling_log, delivery, privacy, proofs/state
 
+import system
 import server/http { Staff }
 import server/rules
 import server/saved_state { Tx }
 import server/store
-import ./disputes { Dispute, Summary, are_in_dispute, find_disputes, summarize, tally }
+import ./disputes {
+  Dispute, Summary, are_in_dispute, find_disputes, find_sides, is_in_a_dispute, summarize, tally,
+}
 import ./history { NumberedHistory, Revision, Sequence, Title }
 import ./rankings { Wanted, rankings_reply }
 import ./verdicts { Decision, Ruling, find_standings, total_open }
@@ -20,6 +23,10 @@ pub type State {
 
   // These are worked out along with the summaries, for the pages that have any.
   open_rounds: store.Table<Text, OpenRounds, store.InMemory, OpenRoundsIndexes> = store.Table(),
+
+  // So are these, which have a page and an editor who's in a dispute there. They leave out the
+  // score, or a post would have to rewrite all of its page's sides.
+  sides: store.Table<(Text, Text), IsSide, store.InMemory, SideIndexes> = store.Table(),
 
   // Each page's rulings are numbered from 1.
   rulings: store.Table<(Text, Int), Ruling> = store.Table(),
@@ -41,7 +48,18 @@ OpenRoundsIndexes is store.Indexes<Text, OpenRounds> {
   fn add_keys(edit self, page: Text, open: OpenRounds) { @queue.add((-open, page)) }
 }
 
+data IsSide {}
+
+data SideIndexes { editor: store.Index<Text> }
+
+SideIndexes is store.Indexes<(Text, Text), IsSide> {
+  fn add_keys(edit self, key: (Text, Text), _side: IsSide) { @editor.add(key.1) }
+}
+
 pub const database = saved_state.Database<State>.new()
+
+// The limits on a page bound a change. The sides of a full one can take twice the default size.
+pub const store_options = saved_state.Options { max_change_bytes: system.no_limit }
 
 // Other writers wait while a page is scored, and this keeps that wait within a change's limit.
 const max_page_revisions = 200_000
@@ -167,7 +185,7 @@ pub State is saved_state.Stored {
 
   fn rules(before: State, after: State, edit tx: Tx) {
     // A new table won't compile until it's listed here.
-    State { revisions, summaries, open_rounds: _, rulings } = after
+    State { revisions, summaries, open_rounds: _, sides: _, rulings } = after
 
     is_only_added_to = revisions.all_old_rows(before.revisions, _ => false)
     kept_revisions = tx.keeps_rule("a revision is never changed or removed", is_only_added_to)

@@ -114,15 +114,36 @@ test "open rounds are corrected even if the summary is right" {
   expect state.open_rounds.all().to_list() == [("Tea", 2)]
 }
 
+test "a page's sides are corrected even if its numbers are right" {
+  var state = state_with_war()
+  if each(false, true) { state.sides.remove(("Tea", "bo")) }
+  if each(false, true) { state.sides.put(("Tea", "cy"), IsSide {}) }
+
+  state.correct_scores(state.misscored_pages())
+  expect state.sides.all().keys() == [("Tea", "ann"), ("Tea", "bo")]
+  expect state.misscored_pages().is_empty()
+}
+
+test "a batch of corrections has no more revisions than a full page" {
+  var state = State {}
+  for (page, revisions) in [("A", 1), ("B", 199_999), ("C", 1), ("D", 1)] {
+    for sequence in 0..revisions { state.revisions.put((page, sequence), by_ann) }
+    state.summaries.put(page, Summary { score: 2, disputes: 1, revisions })
+  }
+
+  expect state.batches_to_correct() == [["A", "B"], ["C", "D"]]
+}
+
 test "revisions in any order, and with repeats, rank as the model does" (seed: u64) {
   var rng = random.new(seed), expected = List<(Text, Summary)>()
-  var deliveries = List<(Text, Int, Revision)>()
+  var deliveries = List<(Text, Int, Revision)>(), expected_sides = List<(Text, Text)>()
   for page in ["Te", "Tea", "Tea/Green"] {
     history = random_history(edit rng)
     rounds = model.rounds(history)
     expected.push(
       (page, Summary { score: rounds.sum(), disputes: rounds.size, revisions: history.size })
     )
+    for editor in model.sides(history) { expected_sides.push((page, editor)) }
     for at, revision in history {
       for _ in 0..1 + rng.below(2) { deliveries.push((page, at * 7, revision)) }
     }
@@ -132,6 +153,7 @@ test "revisions in any order, and with repeats, rank as the model does" (seed: u
   var state = State {}
   for (page, sequence, revision) in deliveries { _ = state.record(page, [(sequence, revision)]) }
   expect state.rankings("", 10).items == expected.sorted_by(((_, summary)) => -summary.score)
+  expect state.sides.all().keys() == expected_sides
 }
 
 test "a page's history is in numeric order, and has nothing from a page with a similar title" {
@@ -169,6 +191,29 @@ test "every wrong score is corrected, even if that takes several changes"
     correct_stored_scores()
     expect database.state().summaries.all().values()
       == List.filled(1_001, Summary { score: 0, disputes: 0, revisions: 1 })
+  }
+}
+
+// A dispute takes five revisions, and a zero byte takes two in a key.
+test "a start stores the sides of the most crowded page"
+    with Fs, Disk, FileInfo, FileControl = FakeDisk.new(), Env = FakeEnv.new() {
+  set_time_limit(2m)
+  page = "\u{0}".repeat(512)
+  with saved_state.Store = database.open(store_options) {
+    database.change(rules.no_caller(), (state, tx) => {
+      tx.skip_proof()
+      for at in 0..max_page_revisions {
+        editor = "{at / 5}-{at % 2}".pad_start(256, '\u{0}')
+        state.revisions.put((page, at), Revision { editor, fingerprint: "{at % 2}" })
+      }
+
+      state.summaries.put(page, Summary { score: 0, disputes: 0, revisions: max_page_revisions })
+    })
+
+    correct_stored_scores()
+
+    // The first pair is a revert short, since its texts are new.
+    expect database.state().sides.size() == 79_998
   }
 }
 

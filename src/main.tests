@@ -670,10 +670,11 @@ test "a ruling that's posted twice at once is added once" with scenarios {
 }
 
 // These three follow `next` to the end, a few items at a time.
-fn read_rankings(reader: TestClient, limit: Int) -> List<RankedPage> {
+fn read_rankings(reader: TestClient, limit: Int, editor: Str? = none) -> List<RankedPage> {
+  narrowing = if editor is some(alias) { "&editor={alias.percent_encode()}" } else { "" }
   var pages = List<RankedPage>(), from = ""
   loop {
-    reply = json.decode<Rankings>(reader.get("/rankings?limit={limit}&from={from}").body)
+    reply = json.decode<Rankings>(reader.get("/rankings?limit={limit}&from={from}{narrowing}").body)
     pages.extend(reply.pages)
     from = reply.next else return pages
   }
@@ -895,6 +896,95 @@ test "data from the release that brought rulings keeps its queue, even if a star
       "Rice: open 2, score 6",
       "Salt: open 1, score 4",
     ]
+  })
+}
+
+fn fights(moderator: TestClient, editor: Str) -> List<Text> {
+  read_rankings(moderator, 50, editor).map(it => "{it.page} {it.score}")
+}
+
+const no_pages = `{"pages":[],"next":null}`
+
+test "an editor's list has the pages where they're a side, including those that were already stored"
+    with scenarios {
+  with_server(() => {
+    write_rulings_release_data()
+    start(["DATA=old"])
+    admin = log_in("boss")
+    anns: List<Text> = ["Rice 6", "Tea 5", "Salt 4", "Milk 2", "Oats 2"]
+    expect fights(admin, "ann") == anns and fights(admin, "bo") == anns
+    expect admin.get("/rankings?editor=di").body
+      == `{"pages":[{"page":"Rice","score":6,"disputes":3,"revisions":19}],"next":null}`
+
+    for editor in ["cy", "Ann", "an", "ann%20", "a".repeat(256)] {
+      reply = admin.get("/rankings?editor={editor}")
+      expect reply.status() == 200 and reply.body == no_pages
+    }
+
+    for editor in ["", "a".repeat(257), "é".repeat(129).percent_encode()] {
+      expect admin.get("/rankings?editor={editor}").status() == 400
+    }
+
+    post_from("Jam", 1, "cy:a" + " di:b hal:a".repeat(8))
+    post_from("Figs", 1, "cy:a" + " di:b hal:a".repeat(2))
+    post_from("Kale", 1, "cy:a" + " di:b ed:a".repeat(3))
+    first = json.decode<Rankings>(admin.get("/rankings?editor=di&limit=2").body)
+    expect first.pages.map(it => "{it.page} {it.score}") == ["Jam 7", "Rice 6"]
+    expect admin.get("/rankings?editor=di&limit=2&from={first.next else ""}").body
+      == `{"pages":[{"page":"Kale","score":2,"disputes":1,"revisions":7}],"next":null}`
+
+    post_from("Figs", 6, "di:b")
+    expect fights(admin, "di") == ["Jam 7", "Rice 6", "Figs 2", "Kale 2"]
+    post_from("Kale", 8, "ann:c ed:a")
+    expect fights(admin, "ann") == anns
+
+    post_in_order("Plum", "cy:a kim:b lee:a kim:b lee:a kim:b")
+    expect fights(admin, "lee") == ["Plum 2"]
+    post_from("Plum", 45, "kim:a")
+    expect fights(admin, "lee").is_empty() and fights(admin, "kim").is_empty()
+
+    scenarios.kill()
+    start(["DATA=old"])
+    expect fights(admin, "hal") == ["Jam 7", "Figs 2"]
+    expect read_rankings(admin, 50).map(it => it.page)
+      == ["Jam", "Rice", "Tea", "Salt", "Figs", "Kale", "Milk", "Oats", "Plum"]
+  })
+}
+
+test "only a moderator can narrow the rankings to an editor" with scenarios {
+  with_server(() => {
+    (mia, reader) = (new_moderator("mia"), sign_up("reader"))
+    post_in_order("Tea", short_war)
+    for (client, status) in [(reader, 403), (the_feed(), 401), (anonymous(), 401)] {
+      for editor in ["ann", "nobody"] {
+        expect client.get("/rankings?editor={editor}").status() == status
+      }
+    }
+
+    expect reader.get("/rankings?editor=").status() == 400
+    expect fights(mia, "ann") == ["Tea 2"]
+    expect log_in("boss").delete("/moderators/mia").status() == 204
+    expect mia.get("/rankings?editor=ann").status() == 403
+  })
+}
+
+test "an editor's list goes on from a page that has left it, and starts again from a bad cursor"
+    with scenarios {
+  with_server(() => {
+    mia = new_moderator("mia")
+    for page in ["A.é?>", "B", "C"] { post_in_order(page, short_war) }
+    first = mia.get("/rankings?editor=ann&limit=1")
+    expect mia.get("/rankings?editor=ann&limit=3").json_at("next") == "null"
+
+    unnarrowed = mia.get("/rankings?limit=1").text_at("next")
+    for bad in ["x", "2", ".", "2.!", "2._w", "{Int.min_value()}.QQ", unnarrowed] {
+      expect mia.get("/rankings?editor=ann&limit=1&from={bad}").body == first.body
+    }
+
+    post_from("A.é?>", 45, "ann:a")
+    expect mia.get("/rankings?editor=ann&from={first.text_at("next")}").body
+      == mia.get("/rankings?editor=ann").body
+    expect fights(mia, "ann") == ["B 2", "C 2"]
   })
 }
 

@@ -1,23 +1,38 @@
-// The rankings, which anyone who is signed in may see.
+// The rankings, which anyone who is signed in may see. Moderators may narrow them to one editor's
+// fights.
+import codec
+import error
 import json { Json }
-import server/http { Request, SignedIn }
+import server/http { MaybeStaff, Request, Staff }
 import server/verbs { Verbs }
-import ./state { State, database }
+import ./disputes { Summary }
+import ./history { Alias }
+import ./state { Place, State, database }
 
 pub fn add_routes(edit router: http.Router<Text>) { router.read("GET /rankings", list_rankings) }
 
 pub type PageSize = Int where 1 <= it <= 200
 pub data Wanted is http.Query { from: Text = "", limit: PageSize = 50 }
 
+data OfEditor { editor: Alias? }
+OfEditor is http.Query { null_is_none = false }
+
 pub data RankedPage is Json { page: Text, score: Int, disputes: Int, revisions: Int }
 pub data Rankings { pages: List<RankedPage>, next: Text? }
 Rankings is Json { writes_null = true }
 
-fn list_rankings(_: SignedIn<Text>, request: Request, wanted: Wanted) -> Rankings {
-  database.read(request, state => rankings_reply(state, wanted))
+fn list_rankings(
+  caller: MaybeStaff<Text>,
+  request: Request,
+  wanted: Wanted,
+  of: OfEditor,
+) -> Rankings {
+  editor = of.editor else return database.read(request, state => rankings_reply(state, wanted))
+  moderator = caller.staff else fail error.forbidden("only a moderator can see an editor's fights")
+  database.read(request, state => fights_reply(state, wanted, editor, moderator))
 }
 
-// privacy.stet proves that this gives away no alias, so put any new logic here.
+// privacy.stet proves that this gives away no alias, so put any new logic for other members here.
 pub fn rankings_reply(state: State, wanted: Wanted) -> Rankings {
   // Each page is shown with its own summary.
   claim every ranked in result.pages {
@@ -28,12 +43,34 @@ pub fn rankings_reply(state: State, wanted: Wanted) -> Rankings {
   }
 
   found = state.rankings(wanted.from, wanted.limit)
-  pages = found.items.map(((page, summary)) => RankedPage {
+  pages = found.items.map(((page, summary)) => ranked_page(page, summary))
+  Rankings { pages, next: found.next }
+}
+
+fn ranked_page(page: Str, summary: Summary) -> RankedPage {
+  RankedPage {
     page,
     score: summary.score,
     disputes: summary.disputes,
     revisions: summary.revisions,
-  })
+  }
+}
 
-  Rankings { pages, next: found.next }
+fn fights_reply(state: State, wanted: Wanted, editor: Str, moderator: Staff<Text>) -> Rankings {
+  // One more than fits shows whether there's a `next`.
+  found = state.fought_pages(editor, read_cursor(wanted.from), wanted.limit + 1, moderator)
+  pages = found.first_items(wanted.limit).map(page => ranked_page(page, state.summary_of(page)))
+  next = if found.size > wanted.limit { some(cursor_after(pages[wanted.limit - 1])) } else { none }
+  Rankings { pages, next }
+}
+
+// The store's own cursors only suit a walk of one index.
+fn cursor_after(last: RankedPage) -> Text { "{last.score}.{codec.base64_url(last.page)}" }
+
+// Anything but a cursor starts the list again, as it does in the other lists.
+fn read_cursor(cursor: Str) -> Place? {
+  (digits, encoded) = cursor.cut('.')
+  score = try Size.of(try digits.to_int())
+  title = try codec.from_base64(try encoded)
+  (-score, try title.into_text())
 }

@@ -40,3 +40,36 @@ fn State.update_sides(edit self, page: Str, disputes: [Dispute]) {
   for editor in changes.removed { @sides.remove((page, editor)) }
   for editor in changes.added { @sides.put((page, editor), IsSide {}) }
 }
+
+// Where a page comes in the rankings: its score, negated, and its title.
+pub type Place = (Int, Text)
+
+// Returns the first `count` pages after `after` in the rankings on which `editor` is a side. That
+// shows who is on a side, so it takes a moderator.
+pub fn State.fought_pages(
+  self,
+  editor: Str,
+  after: Place?,
+  count: Size,
+  _moderator: Staff<Text>,
+) -> List<Text> {
+  // An editor with many pages usually has enough of them close by. Looking any further than they
+  // have pages would cost more than sorting those.
+  total = @sides.count_by(it => it.editor, editor)
+  var nearby = List<Text>()
+  for row in @summaries.all_by(it => it.rank).after(after).limit(total) {
+    if @sides.has((row.key(), editor)) { nearby.push(row.key()) }
+    if nearby.size == count { return nearby }
+  }
+
+  var places = List<Place>()
+  for row in @sides.all_with_key(it => it.editor, editor) {
+    (page, _) = row.key()
+    place: Place = (-@summary_of(page).score, page)
+    if after is some(last) and place <= last { continue }
+    places.push(place)
+  }
+
+  places.sort()
+  places.first_items(count).map(((_, page)) => page)
+}

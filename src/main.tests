@@ -202,6 +202,7 @@ test "whatever fails, an acknowledged revision is kept, and a retry completes th
 
     expect reader.get("/rankings").json_at("pages")
       == `[{"page":"Tea","score":2,"disputes":1,"revisions":6}]`
+    expect fights(log_in("boss"), "bo") == ["Tea 2"]
   })
 }
 
@@ -657,6 +658,7 @@ test "whatever fails while moderators and the feed act at once, an acknowledged 
     }
 
     expect queued(moderators[0]) == ["Tea: open {open}, score 4"]
+    expect fights(moderators[0], "ann") == ["Tea 4"]
   })
 }
 
@@ -762,7 +764,7 @@ test "the replies agree with the model, whatever has arrived or been refused" (s
       history: random_history(edit rng),
     })
 
-    var expected_queue = List<QueuedPage>()
+    var expected_queue = List<QueuedPage>(), sides = Set<(Text, Text)>()
     moderator = new_moderator("mia")
     for _ in 0..24 {
       chosen = rng.below(pages.size)
@@ -791,6 +793,7 @@ test "the replies agree with the model, whatever has arrived or been refused" (s
           == model.standing(history, sequences, page.decisions, one, other)
       }
 
+      for editor in model.sides(history) { sides.add((page.title, editor)) }
       open = model.open_rounds(history, sequences, page.decisions)
       if open > 0 {
         expected_queue.push(QueuedPage { page: page.title, open, score: rounds.sum() })
@@ -815,6 +818,11 @@ test "the replies agree with the model, whatever has arrived or been refused" (s
 
     expected.sort_by(ranked => (-ranked.score, ranked.page[..]))
     expect read_rankings(admin, 1 + rng.below(4)) == expected
+    for editor in ["e0", "e1", "e2", "e3", "forger"] {
+      expect read_rankings(admin, 1 + rng.below(4), editor)
+        == expected.filter(ranked => sides.has((ranked.page, editor)))
+    }
+
     expected_queue.sort_by(it => (-it.open, it.page[..]))
     expect read_queue(admin, 1 + rng.below(4)) == expected_queue
   })
@@ -845,6 +853,7 @@ test "a list has 50 items by default, and 200 at most" with scenarios {
 
     lists = [
       ("/rankings?from=", "pages"),
+      ("/rankings?editor=ann", "pages"),
       ("/queue?from=", "pages"),
       ("/revisions?page=Tea", "revisions"),
       ("/rulings?page=War", "rulings"),
@@ -890,7 +899,9 @@ test "data from the release that brought rulings keeps its queue, even if a star
   with_server(() => {
     write_rulings_release_data()
     simulate(() => start(["DATA=old"]))
-    expect queued(log_in("boss")) == [
+    admin = log_in("boss")
+    expect fights(admin, "fay") == ["Rice 6"]
+    expect queued(admin) == [
       "Tea: open 5, score 5",
       "Milk: open 2, score 2",
       "Rice: open 2, score 6",
@@ -948,6 +959,32 @@ test "an editor's list has the pages where they're a side, including those that 
     expect fights(admin, "hal") == ["Jam 7", "Figs 2"]
     expect read_rankings(admin, 50).map(it => it.page)
       == ["Jam", "Rice", "Tea", "Salt", "Figs", "Kale", "Milk", "Oats", "Plum"]
+  })
+}
+
+test "an editor's list is complete, wherever their pages are in the rankings" with scenarios {
+  with_server(() => {
+    mia = new_moderator("mia")
+    var opponents = Map<Text, Text>()
+    for number in 0..24 {
+      (opponent, rounds) = match number % 6 {
+        0 => ("top", 5)
+        1 | 2 => ("bottom", 2)
+        else => ("scattered", 2 + number % 4)
+      }
+
+      opponents["Page {number}"] = opponent
+      post_from("Page {number}", 1, "cy:a" + " ann:b {opponent}:a".repeat(rounds + 1))
+    }
+
+    all = read_rankings(mia, 50)
+    for limit in [1, 3, 4, 50] {
+      expect read_rankings(mia, limit, "ann") == all
+      for editor in ["top", "bottom", "scattered"] {
+        expect read_rankings(mia, limit, editor)
+          == all.filter(it => opponents.get(it.page) is some(opponent) and opponent == editor)
+      }
+    }
   })
 }
 
@@ -1031,7 +1068,7 @@ fn post_secret_war(edit worlds: two_worlds.Worlds, outsiders: [TestClient]) {
   )
 
   for outsider in outsiders { _ = rule(outsider, "Tea", "ann bo", "ignored") }
-  worlds.also_get(["/disputes?page=Tea", "/revisions?page=Tea"])
+  worlds.also_get(["/disputes?page=Tea", "/revisions?page=Tea", "/rankings?editor=ann"])
 }
 
 test "no stranger, reader or dismissed moderator can tell who edited a page" with scenarios {

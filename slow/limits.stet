@@ -6,8 +6,8 @@ import settings
 import tasks
 import web
 import ../test/run {
-  History, Queue, QueuedPage, Receipt, log_in, max_page_revisions, max_request_revisions, settle,
-  start, the_feed, war_entry,
+  History, Queue, QueuedPage, Rankings, Receipt, log_in, max_page_revisions, max_request_revisions,
+  settle, start, the_feed, war_entry,
 }
 
 const max_page_rulings = 10_000
@@ -65,11 +65,32 @@ fn check_longest_queue(feed: web.Client, admin: web.Client) {
   if listed != expected.sorted_by(it => (-it.open, it.page[..])) { panic("the queue is wrong") }
 }
 
+// One editor is a side on all of those pages, and on the fullest one.
+fn check_longest_list(admin: web.Client) {
+  var listed = 0, from = "", narrowed_from = ""
+  loop {
+    all = admin.get_json<Rankings>("/rankings?limit=200&from={from}")
+    narrowed = admin.get_json<Rankings>(
+      "/rankings?editor={war_entry(0).editor}&limit=200&from={narrowed_from}"
+    )
+    if narrowed.pages != all.pages or (narrowed.next is none) != (all.next is none) {
+      panic("the editor's list is wrong")
+    }
+
+    listed += narrowed.pages.size
+    from = all.next else break
+    narrowed_from = narrowed.next else break
+  }
+
+  if listed != page_count + 1 { panic("the editor's list is short") }
+}
+
 fn main() {
   url = settings.url("URL") else panic("URL isn't set")
   server = start()
   (feed, admin) = (the_feed(url), log_in(url))
   check_fullest_page(feed, admin)
   check_longest_queue(feed, admin)
+  check_longest_list(admin)
   if exec.stop(server, :term, 10s) is not :exited(0) { panic("the server didn't stop cleanly") }
 }

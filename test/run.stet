@@ -18,8 +18,8 @@ data Revision is Json { page: Text, sequence: Int, editor: Text, fingerprint: Te
 pub data Receipt is Json { added: Int }
 data Login is Json { name: Text, password: Text }
 data Session is Json { token: Text }
-data RankedPage is Json { page: Text, score: Int, revisions: Int }
-data Rankings is Json { pages: List<RankedPage> }
+pub data RankedPage is Json { page: Text, score: Int, revisions: Int }
+pub data Rankings is Json { pages: List<RankedPage>, next: Text? }
 data Dispute is Json { rounds: Int, open: Int }
 data Disputes is Json { disputes: List<Dispute> }
 data Revisions is Json { revisions: List<Entry> }
@@ -158,6 +158,10 @@ fn check_largest_brawl(admin: web.Client) {
   if json.decode<Disputes>(reply.body).disputes != expected {
     panic("the brawl's disputes are wrong")
   }
+
+  editor = brawl_entry(max_page_revisions - 1).editor
+  fights = admin.get_json<Rankings>("/rankings?editor={editor}").pages
+  if fights.map(it => it.page) != ["Brawl"] { panic("the last brawler's list is wrong") }
 }
 
 fn main() {

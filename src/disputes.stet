@@ -194,7 +194,15 @@ proof fn two_reverts_are_repeated(
   }
 }
 
+pub spec fn names(disputes: [Dispute], editor: Str) -> Bool {
+  any dispute in disputes {
+    dispute.first.editor == editor or dispute.second.editor == editor
+  }
+}
+
 pub fn find_sides(disputes: [Dispute]) -> Set<Str> {
+  claim every editor: Text { result.has(editor) == names(disputes, editor) }
+
   var editors = Set<Str>()
   for dispute in disputes {
     editors.add(dispute.first.editor)

@@ -57,6 +57,24 @@ fn ranked_page(page: Str, summary: Summary) -> RankedPage {
 }
 
 fn fights_reply(state: State, wanted: Wanted, editor: Str, moderator: Staff<Text>) -> Rankings {
+  // The editor is a side on each page, which is shown with its own summary.
+  claim every ranked in result.pages {
+    state.is_side(ranked.page, editor)
+      and state.summary(ranked.page) is some(summary)
+      and ranked.score == summary.score
+      and ranked.disputes == summary.disputes
+      and ranked.revisions == summary.revisions
+  }
+
+  // A list that fits in one reply has all of the ranked pages on which they're a side.
+  claim if wanted.from.is_empty() and result.next is none {
+    every page: Text {
+      if state.is_side(page, editor) and state.summary(page) is not none {
+        any ranked in result.pages { ranked.page == page }
+      }
+    }
+  }
+
   // One more than fits shows whether there's a `next`.
   found = state.fought_pages(editor, read_cursor(wanted.from), wanted.limit + 1, moderator)
   pages = found.first_items(wanted.limit).map(page => ranked_page(page, state.summary_of(page)))

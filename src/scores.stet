@@ -1,4 +1,4 @@
-// Keeps each page's stored score in step with its history and its rulings.
+// Keeps each page's stored score, open rounds and sides in step with its history and its rulings.
 part of state
 
 const max_batch_pages = 1_000
@@ -45,6 +45,7 @@ pub spec fn is_open_count(
   }
 }
 
+// This covers all that `rescore` stores.
 pub spec fn State.has_same_scores(self, other: State, page: Str) -> Bool {
   @summary(page) == other.summary(page)
     and @open(page) == other.open(page)

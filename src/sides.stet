@@ -8,10 +8,12 @@ pub spec fn State.is_side(self, page: Str, editor: Str) -> Bool {
     and @sides.row((page, editor)) is not none
 }
 
+pub spec fn State.fights_on(self, page: Str, editor: Str) -> Bool {
+  is_in_a_dispute(@stored_history(page), editor)
+}
+
 pub spec fn State.has_right_sides(self, page: Str) -> Bool {
-  every editor: Text {
-    @is_side(page, editor) == is_in_a_dispute(@stored_history(page), editor)
-  }
+  every editor: Text { @is_side(page, editor) == @fights_on(page, editor) }
 }
 
 pub spec fn State.has_same_sides(self, other: State, page: Str) -> Bool {
@@ -25,9 +27,24 @@ fn SideChanges.is_empty(self) -> Bool { @added.is_empty() and @removed.is_empty(
 // A page may have 80,000 sides, and a post seldom changes more than two.
 fn State.side_changes(self, page: Str, disputes: [Dispute]) -> SideChanges {
   from disputes
+  proved require @has_disputes(page, disputes)
+  claim every editor: Text {
+    result.added.has(editor) == (@fights_on(page, editor) and not @is_side(page, editor))
+      and result.removed.has(editor) == (@is_side(page, editor) and not @fights_on(page, editor))
+  }
+
+  claim result.is_empty() == @has_right_sides(page)
+
+  prove every editor: Text { names(disputes, editor) == @fights_on(page, editor) }
 
   var added = find_sides(disputes), removed = List<Text>()
   for row in @sides.all().under(page) {
+    invariant every editor: Text {
+      is_walked = @is_side(page, editor) and not _rest.rows_left().has((page, editor))
+      added.has(editor) == (names(disputes, editor) and not is_walked)
+        and removed.has(editor) == (is_walked and not names(disputes, editor))
+    }
+
     (_, editor) = row.key()
     if not added.swap_remove(editor) { removed.push(editor) }
   }
@@ -36,7 +53,26 @@ fn State.side_changes(self, page: Str, disputes: [Dispute]) -> SideChanges {
 }
 
 fn State.update_sides(edit self, page: Str, disputes: [Dispute]) {
+  proved require @has_disputes(page, disputes)
+  claim @has_right_sides(page)
+  claim every other: Text { other == page or @has_same_sides(old self, other) }
+  claim identical(self, State { ..old self, sides: @sides })
+
   changes = @side_changes(page, disputes)
+  @apply_side_changes(page, changes)
+  proof same_revisions_give_the_same_history(self, old self, page)
+}
+
+fn State.apply_side_changes(edit self, page: Str, changes: SideChanges) {
+  claim every editor: Text {
+    @is_side(page, editor)
+      == (changes.added.has(editor)
+        or ((old self).is_side(page, editor) and not changes.removed.has(editor)))
+  }
+
+  claim every other: Text { other == page or @has_same_sides(old self, other) }
+  claim identical(self, State { ..old self, sides: @sides })
+
   for editor in changes.removed { @sides.remove((page, editor)) }
   for editor in changes.added { @sides.put((page, editor), IsSide {}) }
 }
@@ -53,23 +89,56 @@ pub fn State.fought_pages(
   count: Size,
   _moderator: Staff<Text>,
 ) -> List<Text> {
+  claim every page in result { @is_side(page, editor) }
+
+  // A list that isn't full has missed nothing.
+  claim result.size == count or every page: Text {
+    if @is_side(page, editor) and @comes_after(page, after) { result.has(page) }
+  }
+
   // An editor with many pages usually has enough of them close by. Looking any further than they
   // have pages would cost more than sorting those.
   total = @sides.count_by(it => it.editor, editor)
   var nearby = List<Text>()
   for row in @summaries.all_by(it => it.rank).after(after).limit(total) {
+    invariant every page in nearby { @is_side(page, editor) }
+
     if @sides.has((row.key(), editor)) { nearby.push(row.key()) }
     if nearby.size == count { return nearby }
   }
 
+  @sorted_places(editor, after).first_items(count).map(((_, page)) => page)
+}
+
+pub spec fn State.comes_after(self, page: Str, after: Place?) -> Bool {
+  summary = @summary(page) else return false
+  last = after else return true
+  -summary.score > last.0 or (-summary.score == last.0 and page > last.1)
+}
+
+fn State.sorted_places(self, editor: Str, after: Place?) -> List<Place> {
+  claim every place in result { @is_side(place.1, editor) }
+  claim every page: Text {
+    if @is_side(page, editor) and @comes_after(page, after) {
+      any place in result { place.1 == page }
+    }
+  }
+
   var places = List<Place>()
-  for row in @sides.all_with_key(it => it.editor, editor) {
-    (page, _) = row.key()
+  keys = @sides.all_with_key(it => it.editor, editor).keys()
+  for at, (page, _) in keys {
+    invariant every place in places { @is_side(place.1, editor) }
+    invariant every done in 0..at {
+      if @comes_after(keys[done].0, after) {
+        any place in places { place.1 == keys[done].0 }
+      }
+    }
+
     place: Place = (-@summary_of(page).score, page)
     if after is some(last) and place <= last { continue }
     places.push(place)
   }
 
   places.sort()
-  places.first_items(count).map(((_, page)) => page)
+  places
 }

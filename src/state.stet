@@ -7,7 +7,8 @@ import server/rules
 import server/saved_state { Tx }
 import server/store
 import ./disputes {
-  Dispute, Summary, are_in_dispute, find_disputes, find_sides, is_in_a_dispute, summarize, tally,
+  Dispute, Summary, are_in_dispute, find_disputes, find_sides, is_in_a_dispute, names, summarize,
+  tally,
 }
 import ./history { NumberedHistory, Revision, Sequence, Title }
 import ./rankings { Wanted, rankings_reply }

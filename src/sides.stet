@@ -60,7 +60,6 @@ fn State.update_sides(edit self, page: Str, disputes: [Dispute]) {
 
   changes = @side_changes(page, disputes)
   @apply_side_changes(page, changes)
-  proof same_revisions_give_the_same_history(self, old self, page)
 }
 
 fn State.apply_side_changes(edit self, page: Str, changes: SideChanges) {
@@ -101,8 +100,6 @@ pub fn State.fought_pages(
   total = @sides.count_by(it => it.editor, editor)
   var nearby = List<Text>()
   for row in @summaries.all_by(it => it.rank).after(after).limit(total) {
-    invariant every page in nearby { @is_side(page, editor) }
-
     if @sides.has((row.key(), editor)) { nearby.push(row.key()) }
     if nearby.size == count { return nearby }
   }

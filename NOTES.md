@@ -57,7 +57,7 @@
 - A page whose score changes while someone is paging through the rankings may be shown twice, or missed.
   The same goes for an editor's list, and for its open rounds and the queue.
 - An empty or overlong `editor` gets 400 from any member, even one who'd otherwise get 403.
-- If stored scores need correcting and that can't be saved, the server doesn't start.
+- If stored scores, open rounds or sides need correcting and that can't be saved, the server doesn't start.
 - Anyone may sign up. A feed's token can't read anything, and no member can post a revision.
 - An admin is also a moderator, and can't be dismissed.
 - The only admin may remove their account.

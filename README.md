@@ -107,6 +107,7 @@ Settle it, and it leaves the queue:
 | `POST /revisions` | the feed | Adds `{page, sequence, editor, fingerprint}`. It answers `{added}`, with 201 if it's new and 200 for a repeat, or 409 `contradiction` if that number has a different revision |
 | `POST /histories` | the feed | The same for `{page, revisions: [{sequence, editor, fingerprint}]}`, up to 5,000 at once. All are saved or none |
 | `GET /rankings` | anyone signed in | Pages from the highest score down, with no aliases |
+| `GET /rankings?editor=` | moderators | The same, for just the pages where that editor is a side in a dispute, whatever has been ruled. Each has its whole page's numbers. Other members get 403, since it shows who is on a side |
 | `GET /disputes?page=` | moderators | Each dispute's two sides and their reverts, longest first, with its `open` rounds and the number of the `ruling` in force |
 | `GET /revisions?page=` | moderators | The history, with what each revision `restored` and which it was `undone_by` |
 | `POST /rulings` | moderators | Adds `{page, editors, verdict, through, note}`. It answers `{number}`, with 201 if it's new and 200 if the same moderator repeats the page's latest. Otherwise it refuses with the first of 400, 404, and 409 `no_dispute`, `unknown_revision` or `rulings_full` |
@@ -118,7 +119,7 @@ Settle it, and it leaves the queue:
 | `GET /healthz` | anyone | Says that the server is up |
 
 `GET /rankings`, `/queue`, `/revisions` and `/rulings` take a `limit`, which is 50 by default and 200
-at most. Pass a reply's `next` as `from` to get the rest.
+at most. Pass a reply's `next` as `from` to get the rest, along with the same `editor` or `page`.
 
 A title may have 512 bytes, an alias or a fingerprint 256, and the body of `POST /histories` 4 MiB.
 A page holds 200,000 revisions, and after that a new one gets 409 `page_full`.
@@ -132,12 +133,20 @@ through `/histories`. A full page that's tangled throughout takes about 150 ms, 
 longest fields. A ruling scores its page too, and takes about as long. A read of the queue takes
 under a millisecond with 100,000 pages, as one of the rankings does.
 
-A full page with the longest fields takes about 120 MB, and scoring or reading it takes at least as
-much again. Past three quarters of the memory limit (`STET_MEMORY`, or the machine's), posts and
+A read of an editor's list usually takes a millisecond or two with 100,000 pages. At worst it goes
+through all of that editor's pages, which takes about 100 ms if they're a side on 50,000 or more.
+Keeping the lists adds about 100 ms to a post or a ruling on a page with 80,000 sides, which is the
+most. A post that makes 33,000 editors sides at once takes 0.6 to 1 s with the longest fields, and
+the store stops a change at about 1 s.
+
+A full page with the longest fields takes about 120 MB, or twice that with 80,000 sides, and scoring
+or reading it takes at least 120 MB more. Past three quarters of the memory limit (`STET_MEMORY`, or the machine's), posts and
 moderators' reads of long pages get 503 or 507, and the rankings still work.
 
 Each start scores every page before it serves, and corrects any score that an earlier release saved
-by other rules. Take a backup before an upgrade, since an earlier release refuses this one's data.
+by other rules. It also saves any open rounds and sides that are missing, so the first start on an
+earlier release's data needs room on the disk. Take a backup before it, since an earlier release
+refuses this one's data.
 
 ## What's proved, and what's tested
 Proved, for any history of a page:
@@ -189,24 +198,26 @@ Proved of the stored data:
   account. Otherwise it's refused for the reasons under "Routes" alone, in that order, or stored under
   the next number. A repeat or a refusal changes nothing.
 - Any change to a page's revisions, rulings or ranking, by a route or at startup, leaves it with the
-  score and counts that its whole history gives, and with the sum of its disputes' open rounds. So in
-  a store that this release began, the ranked pages are just those with a revision, and every score
-  and count of open rounds is right. The count of revisions is also checked at each change, but the
-  others aren't.
+  score and counts that its whole history gives, and with the sum of its disputes' open rounds. Its
+  stored sides are then just the editors who are in a dispute there. So in a store that this release
+  began, the ranked pages are just those with a revision, and every score, count of open rounds and
+  side is right. The count of revisions is also checked at each change, but the others aren't.
 - A ruling changes no revision. On a page whose score is right, it changes no score, and no count of
   disputes or revisions.
-- The same revisions give the same scores and histories, in any order or batches and with any
+- The same revisions give the same scores, sides and histories, in any order or batches and with any
   repeats, as long as no post is refused. With the same rulings in the same order, they give the same
   open rounds too, whenever those rulings came.
-- The search at startup finds just the ranked pages whose score, counts or open rounds are wrong, and
-  correcting a batch of them makes each right. It trusts that earlier releases ranked every page that
-  they stored.
+- The search at startup finds just the ranked pages whose score, counts, sides or open rounds are
+  wrong, and correcting a batch of them makes each right. It trusts that earlier releases ranked every
+  page that they stored.
 - Each page in the rankings or the queue is shown with its own stored numbers. Which pages the queue
   lists is only tested.
+- An editor's list has only pages where they're a stored side, each with its own stored numbers. If a
+  read with no `from` has no `next`, it has every such page that's ranked.
 
 Proved about aliases:
-- The reply to `GET /rankings`, with its order and its `next`, depends on nothing stored but the pages'
-  titles, scores and counts. Those stay the same however the editors are renamed.
+- Without `editor`, the reply to `GET /rankings`, with its order and its `next`, depends on nothing
+  stored but the pages' titles, scores and counts. Those stay the same however the editors are renamed.
 
 The proofs take the store's own code on trust. They cover the calls that return, so they don't rule
 out a panic, or running out of time or memory. They start once a request has been read, and stop
@@ -218,10 +229,12 @@ Only tested:
 - That simultaneous posts give the same results, that simultaneous rulings are each numbered once, and
   that malformed ones are refused.
 - That interleaved pairs get the rounds that they fought, including where a change takes several saves.
-- That a start saves every batch of corrections before it serves, or else exits.
+- That a start puts every wrong page in a batch, and saves them all before it serves, or else exits.
 - That an acknowledged revision or ruling survives crashes and disk faults, and a post is saved whole
   or not at all.
 - The order of the rankings, and that paging through them reaches every page.
+- That an editor's list is in that order, has each page once, and loses none to paging, including
+  pages that an earlier release stored.
 - That the queue lists just the pages with open rounds, in order, including those that an earlier
   release stored.
 - The list of a page's rulings, its paging, and that a ruling keeps its moderator's name.
@@ -231,8 +244,9 @@ Only tested:
   Nothing checks how long a reply takes.
 - That a full page can be posted, ruled on and read within the server's limits, with one dispute or
   about 40,000.
-- That a page with 200,000 revisions and 10,000 rulings can be read, and that a queue of 100,000 pages
-  is listed in order. That takes over a minute, so `stet test` leaves it out. After `stet build`, run:
+- That a page with 200,000 revisions and 10,000 rulings can be read, and that a queue and an editor's
+  list of 100,000 pages are listed in order. That takes over a minute, so `stet test` leaves it out.
+  After `stet build`, run:
 
       PROGRAM=$PWD/tmp/main DATA=$(mktemp -d) PORT=8081 URL=http://127.0.0.1:8081 \
         stet run slow/limits.stet

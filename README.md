@@ -149,28 +149,31 @@ earlier release's data needs room on the disk. Take a backup before it, since an
 refuses this one's data.
 
 ## What's proved, and what's tested
+Here "undone" means counted as undone by the rules above. Those see only fingerprints, so they can
+miss a real fight or pair the wrong editors, as "Tangled histories" shows. No proof rules that out.
+
 Proved, for any history of a page:
 - The edits found to be undone are exactly those that the rules above name. None is undone twice,
   or by a revision that doesn't go back past it, and one that changed nothing is never undone.
-- Tangles apart, a new edit is undone by the first revert that goes back past it. The edit after a
-  restored version is undone by then too, unless it took off a text that was already back under a
-  later one. An ordinary revert is never taken for a tangle.
-- Two editors who only go back to texts that the page builds on are never counted as undoing each
-  other.
+- Tangles apart, an edit with a new text is undone by the first revert that goes back past it. An
+  ordinary revert is never taken for a tangle.
+- Tangles apart, once a version is restored, the edit that came just after it is undone. The exception
+  is when that edit took the version's text off, and the page already builds on that text again.
+- Two editors who add nothing to a page, and only go back to texts that it builds on, are never
+  counted as undoing each other.
 - A revert is never counted against anyone else if, since the version that it restores, its editor
   has changed only their own part of the page, and nobody else has changed that part. So an editor
   who always keeps to such a part is in no dispute, whatever others do to the rest of the page.
-- If editors add changes to a page's first text, and others remove each at once, a removal undoes
-  just its own round's addition, and an addition just the last removal of that change. So the order
-  of separate pairs' rounds doesn't change who undid whom.
+- Separate pairs may take their rounds in any order without changing who undid whom. That's proved
+  only for a page whose whole history is rounds of two edits: one editor changes its first text, and
+  another puts that text straight back.
 - The disputes found are exactly the pairs who have each undone the other twice or more. Each pair
   is listed once, and each side has all of its reverts of the other and no others.
 - Two editors are in a dispute only if each has brought back a text that was last on the page before
   a change by the other. So an editor who only goes back past their own changes is in none. Nor is
   one who never goes back to an earlier text, however often others clean up after them.
 - An editor whom the rules above count as undoing only their own edits is in no dispute. Nor is a
-  cleaner in one with someone who's never counted as undoing them back. That's the program's reading
-  of the history, and "Tangled histories" shows how it can be wrong.
+  cleaner in one with someone who's never counted as undoing them back.
 - The score is the sum of the rounds, and is above 0 just when the page has a dispute. The counts of
   disputes and revisions are exact.
 - Moderators get each dispute once, longest first. Each side has its reverts in order, with the
@@ -194,30 +197,29 @@ Proved of the stored data:
 - Recording a post is refused just if it contradicts the page or itself, or would take the page over
   200,000 revisions. Otherwise all of its revisions are stored, no others are, and `added` counts
   the new ones.
-- A ruling is a repeat just if the page's latest has the same editors, verdict, `through`, note and
-  account. Otherwise it's refused for the reasons under "Routes" alone, in that order, or stored under
-  the next number. A repeat or a refusal changes nothing.
-- Any change to a page's revisions, rulings or ranking, by a route or at startup, leaves it with the
-  score and counts that its whole history gives, and with the sum of its disputes' open rounds. Its
-  stored sides are then just the editors who are in a dispute there. So in a store that this release
-  began, the ranked pages are just those with a revision, and every score, count of open rounds and
-  side is right. The count of revisions is also checked at each change, but the others aren't.
+- A well-formed ruling is a repeat just if the page's latest has the same editors, verdict, `through`,
+  note and account. Otherwise it's stored under the next number, or refused for the first 404 or 409
+  under "Routes" that applies. A repeat or a refusal changes nothing.
+- After any change to a page, by a route or at startup, its stored score, counts and open rounds are
+  those that its whole history and its rulings give. Its stored sides are just the editors who are in
+  a dispute there. So if this release began the data, all of those are right for every page, and a
+  page has a stored score just when it has a revision.
 - A ruling changes no revision. On a page whose score is right, it changes no score, and no count of
   disputes or revisions.
 - The same revisions give the same scores, sides and histories, in any order or batches and with any
   repeats, as long as no post is refused. With the same rulings in the same order, they give the same
   open rounds too, whenever those rulings came.
-- The search at startup finds just the ranked pages whose score, counts, sides or open rounds are
-  wrong, and correcting a batch of them makes each right. It trusts that earlier releases ranked every
-  page that they stored.
-- Each page in the rankings or the queue is shown with its own stored numbers. Which pages the queue
-  lists is only tested.
-- An editor's list has only pages where they're a stored side, each with its own stored numbers. If a
-  read with no `from` has no `next`, it has every such page that's ranked.
+- A start finds just the pages whose stored score, counts, sides or open rounds are wrong, and each
+  page that it corrects is then right. It trusts that earlier releases stored a score for every page.
+- Each page in the rankings, the queue or an editor's list is shown with its own stored numbers. Which
+  pages the rankings and the queue list, and the order of all three, are only tested.
+- An editor's list has only pages where they're stored as a side. If the whole list comes in one reply,
+  it misses none. That a longer one misses none is only tested.
 
 Proved about aliases:
 - Without `editor`, the reply to `GET /rankings`, with its order and its `next`, depends on nothing
-  stored but the pages' titles, scores and counts. Those stay the same however the editors are renamed.
+  stored but the pages' titles, scores and counts. Those stay the same if the editors are renamed, as
+  long as no two get the same alias.
 
 The proofs take the store's own code on trust. They cover the calls that return, so they don't rule
 out a panic, or running out of time or memory. They start once a request has been read, and stop
@@ -228,8 +230,9 @@ Only tested:
   The replies are compared with a plain model, after late, repeated and refused posts.
 - That simultaneous posts give the same results, that simultaneous rulings are each numbered once, and
   that malformed ones are refused.
-- That interleaved pairs get the rounds that they fought, including where a change takes several saves.
-- That a start puts every wrong page in a batch, and saves them all before it serves, or else exits.
+- That pairs who take turns get the rounds that they fought, even if a change takes several saves. Each
+  change has to be off the page before the next is made.
+- That a start corrects and saves every wrong page before it serves, or else exits.
 - That an acknowledged revision or ruling survives crashes and disk faults, and a post is saved whole
   or not at all.
 - The order of the rankings, and that paging through them reaches every page.
@@ -239,11 +242,11 @@ Only tested:
   release stored.
 - The list of a page's rulings, its paging, and that a ruling keeps its moderator's name.
 - That no reply to a stranger, a reader or a feed depends on a ruling.
-- Who may use each route, and that no other reply to a stranger, a reader or a feed depends on an
-  alias. The exception is that a feed which guesses a whole revision is told that it's a repeat.
-  Nothing checks how long a reply takes.
+- Who may use each route, and that only moderators may pass `editor`.
+- That no other reply to a stranger, a reader or a feed depends on an alias. The exception is that a
+  feed which guesses a whole revision is told that it's a repeat. Nothing checks how long a reply takes.
 - That a full page can be posted, ruled on and read within the server's limits, with one dispute or
-  about 40,000.
+  about 40,000, when there's plenty of memory.
 - That a page with 200,000 revisions and 10,000 rulings can be read, and that a queue and an editor's
   list of 100,000 pages are listed in order. That takes over a minute, so `stet test` leaves it out.
   After `stet build`, run:

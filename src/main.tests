@@ -287,6 +287,43 @@ test "if the admin leaves, their name gives no rights, and a new name adds anoth
   })
 }
 
+fn restart_with_admin(name: Str) {
+  scenarios.kill()
+  start(["ADMIN_NAME={name}", "ADMIN_PASSWORD={name} password"])
+}
+
+test "a replaced admin is an ordinary member, until the new one appoints them" with scenarios {
+  with_server(() => {
+    (boss, pat) = (log_in("boss"), new_moderator("pat.smith"))
+    _ = sign_up("@pat")
+    post_from("Tea", 1, war_of(4))
+    expect boss.post("/rulings", warned_both).status() == 201
+    ruled = boss.get("/rulings?page=Tea").body
+
+    since = scenarios.checkpoint()
+    restart_with_admin("chief")
+    for session in [boss, log_in("boss")] {
+      expect session.get("/rankings").status() == 200
+      for path in ["/queue", "/disputes?page=Tea", "/rankings?editor=ann"] {
+        expect session.get(path).status() == 403
+      }
+
+      expect session.put("/moderators/@pat", "").status() == 403
+    }
+
+    expect since.was_logged("pat.smith") and not since.was_logged("@pat")
+    chief = log_in("chief")
+    for moderator in [chief, pat] { expect moderator.get("/queue").status() == 200 }
+    expect chief.get("/rulings?page=Tea").body == ruled
+
+    restart_with_admin("boss")
+    expect boss.get("/queue").status() == 403
+    expect chief.put("/moderators/boss", "").status() == 204
+    expect boss.get("/queue").status() == 200
+    expect boss.put("/moderators/@pat", "").status() == 403
+  })
+}
+
 test "not even an admin can post a revision" with scenarios {
   with_server(() => {
     expect log_in("boss").post("/revisions", revision_json("Tea", 1, "ann", "a")).status() == 401

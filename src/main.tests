@@ -4,6 +4,7 @@ import random
 import tasks
 import server/access_test { Customer }
 import server/request_search
+import server/rules
 import server/scenarios { Reply, TestClient, anonymous, as_user, power_loss, start }
 import server/two_worlds
 import ./evidence { DisputeReport, RevisionReport }
@@ -321,6 +322,107 @@ test "a replaced admin is an ordinary member, until the new one appoints them" w
     expect chief.put("/moderators/boss", "").status() == 204
     expect boss.get("/queue").status() == 200
     expect boss.put("/moderators/@pat", "").status() == 403
+  })
+}
+
+// Saves an account that only an earlier release could leave, and starts with no ADMIN_NAME.
+fn start_with_earlier_account(name: Str, role: Int) {
+  scenarios.kill()
+  scenarios.main_host().run_function(() => {
+    with saved_state.Store = database.open() {
+      password = members.hash_password("{name} password", database)
+      database.change(rules.no_caller(), (_, tx) => {
+        added = members.add_account(edit tx, name, password, database)
+        members.set_role(edit tx, added.id, role, members.allowed_by_app(), database)
+      })
+
+      database.close()
+    }
+  })
+
+  start(["ADMIN_NAME="])
+}
+
+type Role = reader | moderator | admin
+
+// An admin is the only one who's told that there's nobody of that name.
+fn role_of(session: TestClient) -> Role {
+  match (session.get("/queue").status(), session.delete("/moderators/nobody").status()) {
+    (403, 403) => :reader
+    (200, 403) => :moderator
+    (200, 404) => :admin
+    else => panic("no role has that access")
+  }
+}
+
+data ModelMember { role: Role, session: TestClient }
+
+fn admins_among(people: Map<Text, ModelMember>) -> List<Text> {
+  people.keys().filter(name => people[name].role is :admin)
+}
+
+// The name may be new, an admin's or another member's, in either case, or it may be left out.
+fn restart_model(edit people: Map<Text, ModelMember>, setting: Str) {
+  (name, since) = (setting.lower_ascii(), scenarios.checkpoint())
+  restart_with_admin(setting)
+  if not name.is_empty() and not people.has(name) {
+    people[name] = ModelMember { role: :admin, session: log_in(setting) }
+  }
+
+  admins = admins_among(people)
+  replaced = if admins.has(name) { admins.filter(admin => admin != name) } else { [] }
+  for admin in replaced { people[admin].role = :reader }
+  for other, member in people {
+    if member.role is :moderator {
+      expect since.log_lines().any(line => line.lower_ascii().contains(json.quote(other)))
+        == not replaced.is_empty()
+    }
+  }
+}
+
+test "after any starts and appointments, each session has just its member's role" (seed: u64)
+    with scenarios {
+  with_server(() => {
+    start_with_earlier_account("chief", accounts.admin_role)
+    var rng = random.new(seed), people = Map<Text, ModelMember>()
+    for name in ["boss", "chief"] {
+      people[name] = ModelMember { role: :admin, session: log_in(name) }
+    }
+
+    people["mia"] = ModelMember { role: :reader, session: sign_up("mia") }
+    admin_names = ["", "boss", "BOSS", "chief", "mia", "dee", "Dee", "eve@example.org"]
+    for _ in 0..8 {
+      if rng.below(2) == 0 {
+        restart_model(edit people, admin_names[rng.below(admin_names.size)])
+      } else {
+        (admin, name) = (admins_among(people)[0], people.keys()[rng.below(people.size)])
+        (method, role) = if rng.below(3) == 0 {
+          ("DELETE", Role.reader)
+        } else {
+          ("PUT", Role.moderator)
+        }
+
+        status = people[admin].session.call(method, "/moderators/{name}", "").status()
+        expect status == if people[name].role is :admin { 403 } else { 204 }
+        if status == 204 { people[name].role = role }
+      }
+
+      for _, member in people { expect role_of(member.session) == member.role }
+    }
+  })
+}
+
+test "whatever fails as an admin is replaced, the server doesn't serve with two" with scenarios {
+  with_server(() => {
+    (boss, mia) = (log_in("boss"), new_moderator("mia"))
+    simulate(() => restart_with_admin("chief"))
+
+    // A fault can keep the new admin from being added, and then no role changes.
+    login = anonymous().post("/login", "name=chief&password=chief+password", :form)
+    expect role_of(boss) == if login.status() == 200 { Role.reader } else { Role.admin }
+
+    restart_with_admin("chief")
+    expect [log_in("chief"), mia, boss].map(it => role_of(it)) == [:admin, :moderator, :reader]
   })
 }
 

@@ -35,6 +35,8 @@
     been ruled, and however late or often the revisions arrive.
 15. Without `editor`, the rankings' order and `next` depend on nothing stored but the pages' titles,
     scores and counts.
+16. Once an admin has been replaced, their password and sessions give no more than any member's,
+    unless the new admin appoints them.
 
 ## Other rules
 - A withdrawal may count if its editor has also just undone someone, or been undone, since a real
@@ -59,7 +61,9 @@
 - An empty or overlong `editor` gets 400 from any member, even one who'd otherwise get 403.
 - If stored scores, open rounds or sides need correcting and that can't be saved, the server doesn't start.
 - Anyone may sign up. A feed's token can't read anything, and no member can post a revision.
-- An admin is also a moderator, and can't be dismissed.
+- An admin is also a moderator, and can't be dismissed. Only a start replaces them, and if that can't
+  be saved, the server doesn't start.
+- `ADMIN_NAME` is matched as at login, so its case doesn't matter.
 - The only admin may remove their account.
 - A feed can confirm a guessed alias, since a repeat gets 200 and a contradiction 409. Give a token
   only to a feed that may know the aliases.

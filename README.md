@@ -69,9 +69,8 @@ Build it with `stet build`, and start it:
 
     FEED_TOKENS=wiki:[REDACTED] ADMIN_NAME=boss ADMIN_PASSWORD='a long password' tmp/main
 
-`FEED_TOKENS` is a comma-separated list of `name:token` pairs. The admin is added at the first
-start. If they remove their account or lose their password, start with a new `ADMIN_NAME` to add
-another. `HOST`, `PORT` and `DATA` default to 127.0.0.1, 8080 and the folder data/.
+`FEED_TOKENS` is a comma-separated list of `name:token` pairs. `HOST`, `PORT` and `DATA` default to
+127.0.0.1, 8080 and the folder data/.
 
 Post a short edit war, and look at it:
 
@@ -100,6 +99,22 @@ Settle it, and it leaves the queue:
     curl 127.0.0.1:8080/rulings -H "Authorization: Bearer $token" --json \
       '{"page":"Tea","editors":["ann","bo"],"verdict":"settled","through":6}'
     curl 127.0.0.1:8080/queue -H "Authorization: Bearer $token"
+
+### Replacing the admin
+A start adds an admin if `ADMIN_NAME` is new. If it then names an admin, any other becomes an
+ordinary member before the server serves, even in the sessions that they have. Their rulings stay,
+and so do the moderators. If `ADMIN_NAME` is unset or names no admin, no role changes.
+
+If the admin's password has leaked or is lost, or they've removed their account:
+1. Restart with a new `ADMIN_PASSWORD`, and an `ADMIN_NAME` that no member has and no admin has had.
+   A new password alone changes nothing.
+2. Log in under the new name, and check that the reply has `"role":2`. If it doesn't, the old admin
+   still has all of their access. The log says why, so mend that and restart.
+3. The start that demotes an admin logs each moderator's name. The old admin may have appointed
+   anyone, so dismiss those whom you don't know, by `DELETE /moderators/:name`.
+4. Look for rulings that you don't trust, since each says who made it, and rule on those pairs again.
+
+Don't appoint an account whose password has leaked, since no route changes a password.
 
 ## Routes
 | Route | Who | What it does |
@@ -243,6 +258,8 @@ Only tested:
 - The list of a page's rulings, its paging, and that a ruling keeps its moderator's name.
 - That no reply to a stranger, a reader or a feed depends on a ruling.
 - Who may use each route, and that only moderators may pass `editor`.
+- That a replaced admin keeps no access, even if the start is cut short, and that the moderators are
+  logged.
 - That no other reply to a stranger, a reader or a feed depends on an alias. The exception is that a
   feed which guesses a whole revision is told that it's a repeat. Nothing checks how long a reply takes.
 - That a full page can be posted, ruled on and read within the server's limits, with one dispute or

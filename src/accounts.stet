@@ -1,9 +1,12 @@
 // Signing up, logging in and leaving, and who is a moderator. Nothing is stored about a member but
 // their account and their rulings, which outlast it.
 import error
+import logging
+import settings
 import server/account
 import server/http { Anyone, NoLimit, Request, Response, SignedIn, Staff }
 import server/members
+import server/rules
 import server/verbs { Verbs }
 import ./state { database }
 
@@ -22,6 +25,41 @@ pub fn add_routes(edit router: http.Router<Text>) {
     group.write("POST /join", join)
     group.write("POST /login", log_in)
     group.write("DELETE /me", leave)
+  })
+}
+
+// Adds the admin that ADMIN_NAME gives, if the name is new. If it then names an admin, any other
+// becomes a reader. Call this before serving. It needs no disk space if there's nothing to change.
+pub fn install_admin() {
+  members.add_admin_from_env("ADMIN_NAME", "ADMIN_PASSWORD", database, admin_role)
+
+  // A setting that isn't text names nobody.
+  name = (settings.text("ADMIN_NAME") catch _ { none }) else return
+  admin = database.members().by_name(name) else return
+  if admin.role == admin_role { demote_admins_except(admin.id) }
+}
+
+fn demote_admins_except(admin_id: Str) {
+  everyone = database.members().list().items
+  replaced = everyone.filter(member => member.role == admin_role and member.id != admin_id)
+  if replaced.is_empty() { return }
+
+  // These come before the change, since no later start would log them if this one were cut short.
+  for admin in replaced {
+    logging.warn("demoting a replaced admin", [("name", "{admin.name}")])
+  }
+
+  for member in everyone {
+    if member.role == moderator_role {
+      logging.warn("check that this member should be a moderator", [("name", "{member.name}")])
+    }
+  }
+
+  database.change(rules.no_caller(), (_, tx) => {
+    tx.allow_when_full()
+    for admin in replaced {
+      members.set_role(edit tx, admin.id, reader_role, members.allowed_by_app(), database)
+    }
   })
 }
 

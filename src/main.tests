@@ -412,6 +412,23 @@ test "after any starts and appointments, each session has just its member's role
   })
 }
 
+test "a start that can't save a demotion doesn't serve" with scenarios {
+  with_server(() => {
+    start_with_earlier_account("chief", accounts.admin_role)
+    boss = log_in("boss")
+    scenarios.kill()
+    scenarios.set_disk_fault(:full)
+    since = scenarios.checkpoint()
+    start(["ADMIN_NAME=chief"])
+    expect anonymous().get("/healthz").end is :refused
+    expect since.exit_codes() == [1]
+
+    scenarios.set_disk_fault(:ok)
+    start([])
+    expect role_of(boss) == :reader
+  })
+}
+
 test "whatever fails as an admin is replaced, the server doesn't serve with two" with scenarios {
   with_server(() => {
     (boss, mia) = (log_in("boss"), new_moderator("mia"))

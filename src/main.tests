@@ -1181,6 +1181,44 @@ test "an editor's list goes on from a page that has left it, and starts again fr
   })
 }
 
+// The rankings are Jam, Rice, Tea, Salt, Figs, Kale, Milk, Oats and Plum.
+fn start_with_nine_pages() {
+  write_rulings_release_data()
+  start(["DATA=old"])
+  post_from("Jam", 1, "cy:a" + " di:b hal:a".repeat(8))
+  post_from("Figs", 1, "cy:a" + " di:b hal:a".repeat(2) + " di:b")
+  post_from("Kale", 1, "cy:a" + " di:b ed:a".repeat(3))
+  post_from("Plum", 1, "cy:a")
+}
+
+fn refuses_field(reply: Reply, field: Str) -> Bool {
+  reply.status() == 400 and reply.text_at("field") == field
+}
+
+test "a misspelled filter is refused" with scenarios {
+  with_server(() => {
+    start_with_nine_pages()
+    (admin, reader) = (log_in("boss"), sign_up("reader"))
+    misspelled = [
+      ("/rankings?editors=ann", "editors", 400),
+      ("/rankings?editor=ann&page=Tea", "page", 403),
+      ("/queue?editor=ann", "editor", 403),
+      ("/disputes?page=Tea&limit=1", "limit", 403),
+      ("/disputes?pages=Tea", "pages", 403),
+      ("/revisions?page=Tea&form=5", "form", 403),
+      ("/rulings?page=Tea&editor=ann", "editor", 403),
+    ]
+    for (path, field, readers_status) in misspelled {
+      reply = admin.get(path)
+      expect refuses_field(reply, field) and reply.text_at("message").contains(field)
+      expect reader.get(path).status() == readers_status
+      for client in [anonymous(), the_feed()] { expect client.get(path).status() == 401 }
+    }
+
+    expect fights(admin, "hal") == ["Jam 7", "Figs 2"]
+  })
+}
+
 test "the server doesn't start until it can save its corrections" with scenarios {
   with_server(() => {
     scenarios.kill()

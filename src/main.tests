@@ -1219,6 +1219,47 @@ test "a misspelled filter is refused" with scenarios {
   })
 }
 
+// Each list's path, a query that it accepts, and the fields that README.md gives it.
+const list_routes: List<(Text, Text, Text)> = [
+  ("/disputes", "page=Tea", "page"),
+  ("/queue", "", "from limit"),
+  ("/rankings", "", "editor from limit"),
+  ("/rankings", "editor=ann", "editor from limit"),
+  ("/revisions", "page=Tea", "page from limit"),
+  ("/rulings", "page=Tea", "page from limit"),
+]
+
+test "every list refuses every field that it doesn't take" (seed: u64) with scenarios {
+  with_server(() => {
+    for (method, path) in scenarios.served_routes() {
+      expect method != "GET" or path == "/healthz" or list_routes.any(route => route.0 == path)
+    }
+
+    var rng = random.new(seed)
+    admin = log_in("boss")
+    post_in_order("Tea", short_war)
+    (known, odd) =
+      (["page", "editor", "from", "limit", ""], ["", "s", "?", ";", "[]", " ", "é", "&"])
+    for (path, query, taken) in list_routes {
+      expect admin.get("{path}?&{query}&").status() == 200
+      for name in known {
+        (extra, value) = (odd[rng.below(odd.size)], ["", "=", "=1", "=ann"][rng.below(4)])
+        for field in ["{name}", name.upper_ascii(), "{name}{extra}", "{extra}{name}"] {
+          pair = field.percent_encode().replace("%3F", "?").replace("%3B", ";") + value
+          if pair.is_empty() or taken.words().any(word => word == field) { continue }
+          sent = if rng.below(2) == 0 { "{pair}&{query}" } else { "{query}&{pair}" }
+          reply = admin.get("{path}?{sent}")
+          expect reply.status() == 400 and (field.is_empty() or reply.text_at("field") == field)
+        }
+      }
+
+      for malformed in ["%ff", "%", "from%"] {
+        expect admin.get("{path}?{query}&{malformed}=1").status() == 400
+      }
+    }
+  })
+}
+
 test "the server doesn't start until it can save its corrections" with scenarios {
   with_server(() => {
     scenarios.kill()

@@ -1,9 +1,7 @@
 # Notes
 
 ## Open questions
-- Should members who aren't moderators be able to narrow the rankings to an editor? Anyone signed in
-  may read the rankings, and the ticket doesn't say who may pass `editor`. But that list shows who is
-  on a side, which rule 6 keeps to moderators. So other members get 403, whatever the alias is.
+None.
 
 ## Rules that must always hold
 1. Going back past only my own changes never counts as conflict. Nor does withdrawing or remaking my
@@ -37,6 +35,7 @@
     scores and counts.
 16. Once an admin has been replaced, their password and sessions give no more than any member's,
     unless the new admin appoints them.
+17. A list never gets 200 by ignoring a query field that it was given.
 
 ## Other rules
 - A withdrawal may count if its editor has also just undone someone, or been undone, since a real
@@ -58,7 +57,8 @@
 - Every page that has a revision is ranked, even with a score of 0. Ties go by title.
 - A page whose score changes while someone is paging through the rankings may be shown twice, or missed.
   The same goes for an editor's list, and for its open rounds and the queue.
-- An empty or overlong `editor` gets 400 from any member, even one who'd otherwise get 403.
+- An empty or overlong `editor` gets 400 from any member, even one who'd otherwise get 403. With a
+  well-formed one, their 403 comes before the 400 for an unknown field.
 - If stored scores, open rounds or sides need correcting and that can't be saved, the server doesn't start.
 - Anyone may sign up. A feed's token can't read anything, and no member can post a revision.
 - An admin is also a moderator, and can't be dismissed. Only a start replaces them, and if that can't

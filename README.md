@@ -136,6 +136,9 @@ Don't appoint an account whose password has leaked, since no route changes a pas
 `GET /rankings`, `/queue`, `/revisions` and `/rulings` take a `limit`, which is 50 by default and 200
 at most. Pass a reply's `next` as `from` to get the rest, along with the same `editor` or `page`.
 
+Those four and `GET /disputes` answer 400 `unknown_name`, with the `field`, to a query field that
+they don't take. A caller who may not use the route gets 401 or 403 instead.
+
 A title may have 512 bytes, an alias or a fingerprint 256, and the body of `POST /histories` 4 MiB.
 A page holds 200,000 revisions, and after that a new one gets 409 `page_full`.
 
@@ -257,6 +260,7 @@ Only tested:
   release stored.
 - The list of a page's rulings, its paging, and that a ruling keeps its moderator's name.
 - That no reply to a stranger, a reader or a feed depends on a ruling.
+- That a list refuses a query field that it doesn't take.
 - Who may use each route, and that only moderators may pass `editor`.
 - That a replaced admin keeps no access, even if the start is cut short, and that the moderators are
   logged.

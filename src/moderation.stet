@@ -1,10 +1,11 @@
 // What only moderators see: who is on each side of a dispute, and the revisions that show it.
 import error
 import json { Json }
-import server/http { Request, Response, Staff }
+import server/http { Later, Request, Response, Staff }
 import server/verbs { Verbs }
 import ./evidence { DisputeReport, RevisionReport, describes_revision }
 import ./history { NumberedHistory, Sequence, Title }
+import ./queries
 import ./rankings { PageSize }
 import ./state { database }
 
@@ -19,7 +20,8 @@ data OfPage is http.Query { page: Title }
 data Disputes is Json { page: Text, disputes: List<DisputeReport> }
 
 // The reply can be very large, so it's encoded inside the read, which lets other requests run.
-fn list_disputes(moderator: Staff<Text>, request: Request, wanted: OfPage) -> Response {
+fn list_disputes(moderator: Staff<Text>, request: Request, query: Later<OfPage>) -> Response {
+  wanted = queries.read(request, query)
   database.read(request, state => {
     disputes = evidence.report_disputes(
       error.found(state.numbered_history(wanted.page, moderator)),
@@ -34,7 +36,12 @@ data WantedRevisions is http.Query { page: Title, from: Sequence = 0, limit: Pag
 data Revisions { page: Text, revisions: List<RevisionReport>, next: Int? }
 Revisions is Json { writes_null = true }
 
-fn list_revisions(moderator: Staff<Text>, request: Request, wanted: WantedRevisions) -> Revisions {
+fn list_revisions(
+  moderator: Staff<Text>,
+  request: Request,
+  query: Later<WantedRevisions>,
+) -> Revisions {
+  wanted = queries.read(request, query)
   database.read(request, state => {
     history = error.found(state.numbered_history(wanted.page, moderator))
     revisions_reply(history, wanted)

@@ -1,17 +1,21 @@
 // The pages that have open rounds, which moderators work from.
 import json { Json }
-import server/http { Request, Staff }
+import server/http { Later, Request, Staff }
 import server/verbs { Verbs }
-import ./rankings { Wanted }
+import ./queries
+import ./rankings { PageSize }
 import ./state { State, database }
 
 pub fn add_routes(edit router: http.Router<Text>) { router.read("GET /queue", list_queue) }
+
+data Wanted is http.Query { from: Text = "", limit: PageSize = 50 }
 
 pub data QueuedPage is Json { page: Text, open: Int, score: Int }
 pub data Queue { pages: List<QueuedPage>, next: Text? }
 Queue is Json { writes_null = true }
 
-fn list_queue(moderator: Staff<Text>, request: Request, wanted: Wanted) -> Queue {
+fn list_queue(moderator: Staff<Text>, request: Request, query: Later<Wanted>) -> Queue {
+  wanted = queries.read(request, query)
   database.read(request, state => queue_reply(state, wanted, moderator))
 }
 

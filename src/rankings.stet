@@ -3,33 +3,35 @@
 import codec
 import error
 import json { Json }
-import server/http { MaybeStaff, Request, Staff }
+import server/http { Later, MaybeStaff, Request, Staff }
 import server/verbs { Verbs }
 import ./disputes { Summary }
 import ./history { Alias }
+import ./queries
 import ./state { Place, State, database }
 
 pub fn add_routes(edit router: http.Router<Text>) { router.read("GET /rankings", list_rankings) }
 
 pub type PageSize = Int where 1 <= it <= 200
-pub data Wanted is http.Query { from: Text = "", limit: PageSize = 50 }
 
-data OfEditor { editor: Alias? }
-OfEditor is http.Query { null_is_none = false }
+pub data Wanted { editor: Alias?, from: Text = "", limit: PageSize = 50 }
+Wanted is http.Query { null_is_none = false }
 
 pub data RankedPage is Json { page: Text, score: Int, disputes: Int, revisions: Int }
 pub data Rankings { pages: List<RankedPage>, next: Text? }
 Rankings is Json { writes_null = true }
 
-fn list_rankings(
-  caller: MaybeStaff<Text>,
-  request: Request,
-  wanted: Wanted,
-  of: OfEditor,
-) -> Rankings {
-  editor = of.editor else return database.read(request, state => rankings_reply(state, wanted))
+// A member who may not pass `editor` gets 403 even if the query has an unknown field.
+fn list_rankings(caller: MaybeStaff<Text>, request: Request, query: Later<Wanted>) -> Rankings {
+  editor = query.read().editor else return list_every_page(request, query)
   moderator = caller.staff else fail error.forbidden("only a moderator can see an editor's fights")
+  wanted = queries.read(request, query)
   database.read(request, state => fights_reply(state, wanted, editor, moderator))
+}
+
+fn list_every_page(request: Request, query: Later<Wanted>) -> Rankings {
+  wanted = queries.read(request, query)
+  database.read(request, state => rankings_reply(state, wanted))
 }
 
 // privacy.stet proves that this gives away no alias, so put any new logic for other members here.

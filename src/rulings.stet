@@ -1,9 +1,10 @@
 // The routes by which moderators rule on disputes, and read each other's rulings.
 import error
 import json { Json }
-import server/http { Request, Response, Staff }
+import server/http { Later, Request, Response, Staff }
 import server/verbs { Verbs }
 import ./history { Alias, Sequence, Title }
+import ./queries
 import ./rankings { PageSize }
 import ./state { RulingRefusal, database }
 import ./verdicts { Decision, Note, Pair, Ruling }
@@ -90,8 +91,8 @@ RulingReport is Json { writes_null = true }
 data Rulings { page: Text, rulings: List<RulingReport>, next: Int? }
 Rulings is Json { writes_null = true }
 
-fn list_rulings(moderator: Staff<Text>, request: Request, wanted: WantedRulings) -> Rulings {
-  WantedRulings { page, from, limit } = wanted
+fn list_rulings(moderator: Staff<Text>, request: Request, query: Later<WantedRulings>) -> Rulings {
+  WantedRulings { page, from, limit } = queries.read(request, query)
   database.read(request, state => {
     found = error.found(state.numbered_rulings(page, from, limit + 1, moderator))
     Rulings {

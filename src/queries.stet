@@ -1,0 +1,21 @@
+// Reads a list's query. The library skips a field that a query's type doesn't have, so a misspelled
+// filter would list everything.
+import error
+import format
+import url
+import server/http { Later, Request }
+
+// Fails with 400 for a field that T doesn't have, in the words that a body's would get. That comes
+// first, so that a misspelled field is named, and not the one that's missing because of it.
+pub fn read<T: http.Query + Owned + http.Input>(request: Request, query: Later<T>) -> T {
+  known = format.names_of<T, http.InQuery>() catch _ { panic("a query is a record") }
+  (_, sent) = request.target().cut('?')
+  for field in url.parse_query(sent else "") {
+    if not known.has(field.name) {
+      unknown = error.bad_request("isn't a known field", code: "unknown_name")
+      fail error.with_field(unknown, field.name)
+    }
+  }
+
+  query.read()
+}

@@ -443,6 +443,44 @@ test "whatever fails as an admin is replaced, the server doesn't serve with two"
   })
 }
 
+fn send_login(path: Str, name: Str) -> Reply {
+  anonymous()
+    .post(path, json.object().put("name", name).put("password", "{name} password").finish())
+}
+
+test "nobody can join under an email address" with scenarios {
+  with_server(() => {
+    for name in ["pat@example.org", "pat@home", "pat@", "@pat@home", "é@"] {
+      refusal = send_login("/join", name)
+      expect refusal.status() == 400 and refusal.text_at("error") == "bad_name"
+      expect refusal.text_at("message").contains("choose another")
+      expect send_login("/login", name).status() == 401
+    }
+
+    form = "name=pat%40home&password=a+long+password"
+    expect anonymous().post("/join", form, :form).text_at("error") == "bad_name"
+
+    moderators = [new_moderator("@pat"), new_moderator("pat.smith")]
+    for moderator in moderators { expect moderator.get("/queue").status() == 200 }
+    expect log_in("boss").delete("/moderators/@pat").status() == 204
+    expect moderators[0].get("/queue").status() == 403
+  })
+}
+
+test "an account that's named by an address still works, and the admin is told why it isn't found"
+    with scenarios {
+  with_server(() => {
+    for name in ["pat@example.org", "@pat@home"] { start_with_earlier_account(name, 0) }
+    (admin, pat) = (log_in("boss"), log_in("pat@example.org"))
+    refusal = admin.put("/moderators/pat@example.org", "")
+    expect refusal.status() == 404 and refusal.text_at("message").contains("email address")
+    expect pat.get("/rankings").status() == 200 and role_of(pat) == :reader
+
+    expect not admin.put("/moderators/nobody", "").contains("email address")
+    expect admin.put("/moderators/@pat@home", "").status() == 204
+  })
+}
+
 test "not even an admin can post a revision" with scenarios {
   with_server(() => {
     expect log_in("boss").post("/revisions", revision_json("Tea", 1, "ann", "a")).status() == 401

@@ -481,6 +481,51 @@ test "an account that's named by an address still works, and the admin is told w
   })
 }
 
+// These mean something in an address or a path, or change with case or normalization.
+const name_parts: List<Text> = [
+  "pat",
+  "K",
+  "@",
+  ".",
+  "..",
+  "/",
+  "\\",
+  ";",
+  ":",
+  "%",
+  "%2F",
+  "?",
+  "#",
+  "+",
+  "*",
+  " ",
+  "é",
+  "ß",
+  "İ",
+  "\u{301}",
+  "＠",
+  "😀",
+]
+
+test "every name that joining accepts can be appointed and dismissed" (seed: u64) with scenarios {
+  with_server(() => {
+    var rng = random.new(seed)
+    admin = log_in("boss")
+    for _ in 0..20 {
+      name = List.filled_by(1 + rng.below(4), _ => name_parts[rng.below(name_parts.size)]).join("")
+      joined = send_login("/join", name)
+      if joined.status() != 200 {
+        expect joined.text_at("error") is "bad_name" | "taken"
+        continue
+      }
+
+      (member, path) = (as_user("member").with_login(joined), "/moderators/{name.percent_encode()}")
+      expect admin.put(path, "").status() == 204 and role_of(member) == :moderator
+      expect admin.delete(path).status() == 204 and role_of(member) == :reader
+    }
+  })
+}
+
 test "not even an admin can post a revision" with scenarios {
   with_server(() => {
     expect log_in("boss").post("/revisions", revision_json("Tea", 1, "ann", "a")).status() == 401

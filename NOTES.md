@@ -36,6 +36,7 @@ None.
 16. Once an admin has been replaced, their password and sessions give no more than any member's,
     unless the new admin appoints them.
 17. A list never gets 200 by ignoring a query field that it was given.
+18. Every name that joining accepts can be appointed and dismissed.
 
 ## Other rules
 - A withdrawal may count if its editor has also just undone someone, or been undone, since a real
@@ -64,6 +65,7 @@ None.
 - An admin is also a moderator, and can't be dismissed. Only a start replaces them, and if that can't
   be saved, the server doesn't start.
 - `ADMIN_NAME` is matched as at login, so its case doesn't matter.
+- A replaced admin whose name is an email address can be appointed by it, since the owner chose it.
 - The only admin may remove their account.
 - A feed can confirm a guessed alias, since a repeat gets 200 and a contradiction 409. Give a token
   only to a feed that may know the aliases.

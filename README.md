@@ -105,6 +105,8 @@ A start adds an admin if `ADMIN_NAME` is new. If it then names an admin, any oth
 ordinary member before the server serves, even in the sessions that they have. Their rulings stay,
 and so do the moderators. If `ADMIN_NAME` is unset or names no admin, no role changes.
 
+Unlike a name for joining, `ADMIN_NAME` may be an email address.
+
 If the admin's password has leaked or is lost, or they've removed their account:
 1. Restart with a new `ADMIN_PASSWORD`, and an `ADMIN_NAME` that no member has and no admin has had.
    A new password alone changes nothing.
@@ -128,8 +130,8 @@ Don't appoint an account whose password has leaked, since no route changes a pas
 | `POST /rulings` | moderators | Adds `{page, editors, verdict, through, note}`. It answers `{number}`, with 201 if it's new and 200 if the same moderator repeats the page's latest. Otherwise it refuses with the first of 400, 404, and 409 `no_dispute`, `unknown_revision` or `rulings_full` |
 | `GET /rulings?page=` | moderators | The page's rulings, oldest first, with who made each (`by`) and when (`at`, in Unix seconds) |
 | `GET /queue` | moderators | Pages that have `open` rounds, from the most down, with ties by title |
-| `PUT`, `DELETE /moderators/:name` | the admin | Appoints or dismisses a moderator |
-| `POST /join`, `POST /login` | anyone | Takes `{name, password}`, and answers with a bearer `token` |
+| `PUT`, `DELETE /moderators/:name` | the admin | Appoints or dismisses a moderator. Someone who joined an earlier release under an email address gets 404, since nobody has checked that it's theirs |
+| `POST /join`, `POST /login` | anyone | Takes `{name, password}`, and answers with a bearer `token`. Joining gets 400 `bad_name` for a name with an `@` after its first character |
 | `POST /logout`, `DELETE /me` | anyone signed in | Ends the session, or removes the account |
 | `GET /healthz` | anyone | Says that the server is up |
 
@@ -260,6 +262,7 @@ Only tested:
   release stored.
 - The list of a page's rulings, its paging, and that a ruling keeps its moderator's name.
 - That no reply to a stranger, a reader or a feed depends on a ruling.
+- That every name that joining accepts can be appointed and dismissed.
 - That a list refuses a query field that it doesn't take.
 - Who may use each route, and that only moderators may pass `editor`.
 - That a replaced admin keeps no access, even if the start is cut short, and that the moderators are

@@ -63,8 +63,18 @@ fn demote_admins_except(admin_id: Str) {
   })
 }
 
+// Nothing here checks who owns an address, and `by_name` doesn't find a member by an unchecked one.
+fn is_address(name: Str) -> Bool { name.find_last('@') is some(at) and at > 0 }
+
 // server/members limits the rate of these two itself.
 fn join(_: Anyone<NoLimit>, request: Request) -> Response {
+  if is_address(members.login_in(request, "name").name) {
+    fail error.bad_request(
+      "a name can't have an @ after its first character, so choose another",
+      code: "bad_name",
+    )
+  }
+
   members.sign_up_by_name(request, database)
 }
 
@@ -93,8 +103,16 @@ fn dismiss(caller: Staff<Text>, request: Request, name: Str) -> Response {
 fn set_role(caller: Staff<Text>, request: Request, name: Str, role: Int) -> Response {
   if caller.role < admin_role { fail error.forbidden("only an admin can do that") }
   database.write(request, caller, (_, tx) => {
-    member = error.found(tx.members.by_name(name))
+    member = tx.members.by_name(name) else fail no_such_member(name)
     members.set_role(edit tx, member.id, role, members.as_staff(caller), database)
     http.empty(204)
   })
+}
+
+// An earlier release let people join under an address.
+fn no_such_member(name: Str) -> error.Error {
+  if not is_address(name) { return error.not_found() }
+  error.not_found(
+    "we can't check who owns an email address, so to be appointed they must join under another name"
+  )
 }

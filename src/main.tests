@@ -445,7 +445,7 @@ test "whatever fails as an admin is replaced, the server doesn't serve with two"
 
 fn send_login(path: Str, name: Str) -> Reply {
   anonymous()
-    .post(path, json.object().put("name", name).put("password", "{name} password").finish())
+    .post(path, json.object().put("name", name).put("password", "a long password").finish())
 }
 
 test "nobody can join under an email address" with scenarios {

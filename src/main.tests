@@ -1343,6 +1343,34 @@ test "every list refuses every field that it doesn't take" (seed: u64) with scen
   })
 }
 
+fn titles(reply: Reply) -> List<Text> {
+  List.filled_by(reply.int_at("pages.size"), i => reply.text_at("pages.{i}.page"))
+}
+
+test "a list refuses junk and another list's next, and its own outlasts a restart" with scenarios {
+  with_server(() => {
+    start_with_nine_pages()
+    admin = log_in("boss")
+    lists = ["/rankings?limit=2", "/rankings?editor=di&limit=2", "/queue?limit=1"]
+    nexts = lists.map(list => admin.get(list).text_at("next"))
+    for at, list in lists {
+      expect refuses_field(admin.get("{list}&from=junk"), "from")
+      for other, next in nexts {
+        expect admin.get("{list}&from={next}").status() == if other == at { 200 } else { 400 }
+      }
+    }
+
+    expect titles(admin.get("/rankings?from=&limit=2")) == ["Jam", "Rice"]
+    expect sign_up("reader").get("/rankings?editor=di&from=junk").status() == 403
+
+    scenarios.kill()
+    start([])
+    expect titles(admin.get("{lists[0]}&from={nexts[0]}")) == ["Tea", "Salt"]
+    expect titles(admin.get("{lists[1]}&from={nexts[1]}")) == ["Figs", "Kale"]
+    expect titles(admin.get("{lists[2]}&from={nexts[2]}")) == ["Tea"]
+  })
+}
+
 test "the server doesn't start until it can save its corrections" with scenarios {
   with_server(() => {
     scenarios.kill()

@@ -1371,6 +1371,73 @@ test "a list refuses junk and another list's next, and its own outlasts a restar
   })
 }
 
+// Returns the number that each page is sorted by, negated, and its title.
+fn places(reply: Reply, sorted_by: Str) -> List<(Int, Text)> {
+  List.filled_by(
+    reply.int_at("pages.size"),
+    i => (-reply.int_at("pages.{i}.{sorted_by}"), reply.text_at("pages.{i}.page")),
+  )
+}
+
+// Cuts the text short, or adds, changes or drops a character.
+fn damaged(text: Str, edit rng: random.Rng) -> Text {
+  (at, added) = (rng.below(text.size), ["0", "1", "A", "g", ".", "-", "_", "%2B"][rng.below(8)])
+  match rng.below(5) {
+    0 => text[..at]
+    1 => text + added
+    2 => text[..at] + added + text[at..]
+    3 => text[..at] + added + text[at + 1..]
+    else => text[..at] + text[at + 1..]
+  }
+}
+
+test "a list goes on from just where its own next was, and refuses any other from" (seed: u64)
+    with scenarios {
+  with_server(() => {
+    var rng = random.new(seed)
+    admin = log_in("boss")
+    pages: List<Text> = ["A.é?>", "B", "B.", "B\u{0}", "w".repeat(512)]
+    for page in pages {
+      post_in_order(page, if rng.below(2) == 0 { short_war } else { long_war })
+    }
+
+    lists = [
+      ("/rankings?", "score"),
+      ("/rankings?editor=ann&", "score"),
+      ("/rankings?editor=bo&", "score"),
+      ("/queue?", "open"),
+    ]
+    limit = 1 + rng.below(pages.size - 1)
+    firsts = lists.map(((list, _)) => admin.get("{list}limit={limit}"))
+    nexts = firsts.map(first => first.text_at("next"))
+
+    // Each page stays, rises, leaves the queue, or falls and may lose its dispute.
+    for page in pages {
+      match rng.below(4) {
+        0 => {}
+        1 => post_from(page, 100, "bo:a ann:b ".repeat(2))
+        2 => expect rule(admin, page, "ann bo", "ignored").status() == 201
+        else => post_from(page, 45, "ann:a")
+      }
+    }
+
+    for at, (list, sorted_by) in lists {
+      last = places(firsts[at], sorted_by)[limit - 1]
+      expect places(admin.get("{list}from={nexts[at]}"), sorted_by)
+        == places(admin.get("{list}from="), sorted_by).filter(place => place > last)
+
+      for from in List.filled_by(5, _ => damaged(nexts[at], edit rng)) {
+        if from.is_empty() or from == nexts[at] { continue }
+        expect refuses_field(admin.get("{list}from={from}"), "from")
+      }
+
+      for other, next in nexts {
+        if other != at { expect refuses_field(admin.get("{list}from={next}"), "from") }
+      }
+    }
+  })
+}
+
 test "the server doesn't start until it can save its corrections" with scenarios {
   with_server(() => {
     scenarios.kill()

@@ -35,7 +35,7 @@ None.
     scores and counts.
 16. Once an admin has been replaced, their password and sessions give no more than any member's,
     unless the new admin appoints them.
-17. A list never gets 200 by ignoring a query field that it was given.
+17. A list never gets 200 by ignoring a query field or a `from` that it was given.
 18. Every name that joining accepts can be appointed and dismissed.
 
 ## Other rules
@@ -58,8 +58,10 @@ None.
 - Every page that has a revision is ranked, even with a score of 0. Ties go by title.
 - A page whose score changes while someone is paging through the rankings may be shown twice, or missed.
   The same goes for an editor's list, and for its open rounds and the queue.
+- Each editor's list is a list of its own, so it refuses another editor's `next`.
+- An empty `from` gets 400 from `/revisions` and `/rulings`, where it's a number.
 - An empty or overlong `editor` gets 400 from any member, even one who'd otherwise get 403. With a
-  well-formed one, their 403 comes before the 400 for an unknown field.
+  well-formed one, their 403 comes before the 400 for an unknown field or a bad `from`.
 - If stored scores, open rounds or sides need correcting and that can't be saved, the server doesn't start.
 - Anyone may sign up. A feed's token can't read anything, and no member can post a revision.
 - An admin is also a moderator, and can't be dismissed. Only a start replaces them, and if that can't

@@ -137,8 +137,11 @@ Don't appoint an account whose password has leaked, since no route changes a pas
 
 `GET /rankings`, `/queue`, `/revisions` and `/rulings` take a `limit`, which is 50 by default and 200
 at most. Pass a reply's `next` as `from` to get the rest, along with the same `editor` or `page`.
+In the rankings, an editor's list and the queue, an empty `from` is the start, and anything else but
+that list's own `next` gets 400. A `next` stays good after a restart, and after its page has moved or
+left the list.
 
-Those four and `GET /disputes` answer 400 `unknown_name`, with the `field`, to a query field that
+Those four routes and `GET /disputes` answer 400 `unknown_name`, with the `field`, to a query field that
 they don't take. A caller who may not use the route gets 401 or 403 instead.
 
 A title may have 512 bytes, an alias or a fingerprint 256, and the body of `POST /histories` 4 MiB.
@@ -236,6 +239,10 @@ Proved of the stored data:
 - An editor's list has only pages where they're stored as a side. If the whole list comes in one reply,
   it misses none. That a longer one misses none is only tested.
 
+Proved about paging through the rankings, an editor's list or the queue:
+- An empty `from` is read as the start of the list, and no other is. That any other is refused unless
+  it's written just as that list's `next` would be is checked on every call.
+
 Proved about aliases:
 - Without `editor`, the reply to `GET /rankings`, with its order and its `next`, depends on nothing
   stored but the pages' titles, scores and counts. Those stay the same if the editors are renamed, as
@@ -264,6 +271,8 @@ Only tested:
 - That no reply to a stranger, a reader or a feed depends on a ruling.
 - That every name that joining accepts can be appointed and dismissed.
 - That a list refuses a query field that it doesn't take.
+- That a list accepts its own `next` and goes on from there, and that a checksum tells it from a
+  damaged one or another list's.
 - Who may use each route, and that only moderators may pass `editor`.
 - That a replaced admin keeps no access, even if the start is cut short, and that the moderators are
   logged.

@@ -1244,7 +1244,7 @@ test "only a moderator can narrow the rankings to an editor" with scenarios {
   })
 }
 
-test "an editor's list goes on from a page that has left it, and starts again from a bad cursor"
+test "an editor's list goes on from a page that has left it, and refuses a bad cursor"
     with scenarios {
   with_server(() => {
     mia = new_moderator("mia")
@@ -1254,7 +1254,7 @@ test "an editor's list goes on from a page that has left it, and starts again fr
 
     unnarrowed = mia.get("/rankings?limit=1").text_at("next")
     for bad in ["x", "2", ".", "2.!", "2._w", "{Int.min_value()}.QQ", unnarrowed] {
-      expect mia.get("/rankings?editor=ann&limit=1&from={bad}").body == first.body
+      expect refuses_field(mia.get("/rankings?editor=ann&limit=1&from={bad}"), "from")
     }
 
     post_from("A.é?>", 45, "ann:a")
@@ -1546,6 +1546,12 @@ fn set_up_customer(name: Str) -> Customer {
   expect moderator.post("/rulings", settlement).status() == 201
   for path in ["/disputes", "/revisions", "/rulings"] {
     expect moderator.get("{path}?page={name}").status() == 200
+  }
+
+  post_from("{name} too", 1, short_war)
+  for path in ["/rankings", "/queue"] {
+    next = moderator.get("{path}?limit=1").text_at("next")
+    expect moderator.get("{path}?from={next}").status() == 200
   }
 
   _ = sign_up("{name}-spare")

@@ -8,13 +8,14 @@ part of state
 pub fn rankings_read_only_the_summaries(
   take state: State,
   take other: State,
-  wanted: Wanted,
+  after: Place?,
+  limit: PageSize,
 ) -> ProofOnly<Bool> fails nothing {
   claim result
 
-  before = rankings_reply(state, wanted)
+  before = rankings_reply(state, after, limit)
   replaced = State { ..other, summaries: take state.summaries }
-  proof_only(identical(before, rankings_reply(replaced, wanted)))
+  proof_only(identical(before, rankings_reply(replaced, after, limit)))
 }
 
 // A field that the rankings don't show could still get into their order or a cursor.

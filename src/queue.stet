@@ -2,9 +2,10 @@
 import json { Json }
 import server/http { Later, Request, Staff }
 import server/verbs { Verbs }
+import ./cursors
 import ./queries
 import ./rankings { PageSize }
-import ./state { State, database }
+import ./state { Place, State, database }
 
 pub fn add_routes(edit router: http.Router<Text>) { router.read("GET /queue", list_queue) }
 
@@ -16,10 +17,11 @@ Queue is Json { writes_null = true }
 
 fn list_queue(moderator: Staff<Text>, request: Request, query: Later<Wanted>) -> Queue {
   wanted = queries.read(request, query)
-  database.read(request, state => queue_reply(state, wanted, moderator))
+  after = cursors.read(:queue, wanted.from)
+  database.read(request, state => queue_reply(state, after, wanted.limit, moderator))
 }
 
-fn queue_reply(state: State, wanted: Wanted, moderator: Staff<Text>) -> Queue {
+fn queue_reply(state: State, after: Place?, limit: PageSize, moderator: Staff<Text>) -> Queue {
   // Each page is shown with its own numbers.
   claim every queued in result.pages {
     state.summary(queued.page) is some(summary)
@@ -27,12 +29,13 @@ fn queue_reply(state: State, wanted: Wanted, moderator: Staff<Text>) -> Queue {
       and queued.score == summary.score
   }
 
-  found = state.queue(wanted.from, wanted.limit, moderator)
-  pages = found.items.map(((page, open)) => QueuedPage {
-    page,
-    open,
-    score: state.summary_of(page).score,
-  })
+  // One more than fits shows whether there's a `next`.
+  found = state.queue(after, limit + 1, moderator)
+  pages = found.first_items(limit)
+    .map(((page, open)) => QueuedPage { page, open, score: state.summary_of(page).score })
 
-  Queue { pages, next: found.next }
+  next = if found.size > limit { some(pages[limit - 1].cursor()) } else { none }
+  Queue { pages, next }
 }
+
+fn QueuedPage.cursor(self) -> Text { cursors.after(:queue, @open, @page) }

@@ -1,10 +1,10 @@
 // The rankings, which anyone who is signed in may see. Moderators may narrow them to one editor's
 // fights.
-import codec
 import error
 import json { Json }
 import server/http { Later, MaybeStaff, Request, Staff }
 import server/verbs { Verbs }
+import ./cursors { Listing }
 import ./disputes { Summary }
 import ./history { Alias }
 import ./queries
@@ -14,7 +14,7 @@ pub fn add_routes(edit router: http.Router<Text>) { router.read("GET /rankings",
 
 pub type PageSize = Int where 1 <= it <= 200
 
-pub data Wanted { editor: Alias?, from: Text = "", limit: PageSize = 50 }
+data Wanted { editor: Alias?, from: Text = "", limit: PageSize = 50 }
 Wanted is http.Query { null_is_none = false }
 
 pub data RankedPage is Json { page: Text, score: Int, disputes: Int, revisions: Int }
@@ -26,16 +26,18 @@ fn list_rankings(caller: MaybeStaff<Text>, request: Request, query: Later<Wanted
   editor = query.read().editor else return list_every_page(request, query)
   moderator = caller.staff else fail error.forbidden("only a moderator can see an editor's fights")
   wanted = queries.read(request, query)
-  database.read(request, state => fights_reply(state, wanted, editor, moderator))
+  after = cursors.read(:fights(editor), wanted.from)
+  database.read(request, state => fights_reply(state, after, wanted.limit, editor, moderator))
 }
 
 fn list_every_page(request: Request, query: Later<Wanted>) -> Rankings {
   wanted = queries.read(request, query)
-  database.read(request, state => rankings_reply(state, wanted))
+  after = cursors.read(:rankings, wanted.from)
+  database.read(request, state => rankings_reply(state, after, wanted.limit))
 }
 
 // privacy.stet proves that this gives away no alias, so put any new logic for other members here.
-pub fn rankings_reply(state: State, wanted: Wanted) -> Rankings {
+pub fn rankings_reply(state: State, after: Place?, limit: PageSize) -> Rankings {
   // Each page is shown with its own summary.
   claim every ranked in result.pages {
     state.summary(ranked.page) is some(summary)
@@ -44,10 +46,14 @@ pub fn rankings_reply(state: State, wanted: Wanted) -> Rankings {
       and ranked.revisions == summary.revisions
   }
 
-  found = state.rankings(wanted.from, wanted.limit)
-  pages = found.items.map(((page, summary)) => ranked_page(page, summary))
-  Rankings { pages, next: found.next }
+  // One more than fits shows whether there's a `next`.
+  found = state.rankings(after, limit + 1)
+  pages = found.first_items(limit).map(((page, summary)) => ranked_page(page, summary))
+  next = if found.size > limit { some(pages[limit - 1].cursor_in(:rankings)) } else { none }
+  Rankings { pages, next }
 }
+
+fn RankedPage.cursor_in(self, listing: Listing) -> Text { cursors.after(listing, @score, @page) }
 
 fn ranked_page(page: Str, summary: Summary) -> RankedPage {
   RankedPage {
@@ -58,7 +64,13 @@ fn ranked_page(page: Str, summary: Summary) -> RankedPage {
   }
 }
 
-fn fights_reply(state: State, wanted: Wanted, editor: Str, moderator: Staff<Text>) -> Rankings {
+fn fights_reply(
+  state: State,
+  after: Place?,
+  limit: PageSize,
+  editor: Str,
+  moderator: Staff<Text>,
+) -> Rankings {
   // The editor is a side on each page, which is shown with its own summary.
   claim every ranked in result.pages {
     state.is_side(ranked.page, editor)
@@ -69,7 +81,7 @@ fn fights_reply(state: State, wanted: Wanted, editor: Str, moderator: Staff<Text
   }
 
   // A list that fits in one reply has all of the ranked pages on which they're a side.
-  claim if wanted.from.is_empty() and result.next is none {
+  claim if after is none and result.next is none {
     every page: Text {
       if state.is_side(page, editor) and state.summary(page) is not none {
         any ranked in result.pages { ranked.page == page }
@@ -77,20 +89,8 @@ fn fights_reply(state: State, wanted: Wanted, editor: Str, moderator: Staff<Text
     }
   }
 
-  // One more than fits shows whether there's a `next`.
-  found = state.fought_pages(editor, read_cursor(wanted.from), wanted.limit + 1, moderator)
-  pages = found.first_items(wanted.limit).map(page => ranked_page(page, state.summary_of(page)))
-  next = if found.size > wanted.limit { some(cursor_after(pages[wanted.limit - 1])) } else { none }
+  found = state.fought_pages(editor, after, limit + 1, moderator)
+  pages = found.first_items(limit).map(page => ranked_page(page, state.summary_of(page)))
+  next = if found.size > limit { some(pages[limit - 1].cursor_in(:fights(editor))) } else { none }
   Rankings { pages, next }
-}
-
-// The store's own cursors only suit a walk of one index.
-fn cursor_after(last: RankedPage) -> Text { "{last.score}.{codec.base64_url(last.page)}" }
-
-// Anything but a cursor starts the list again, as it does in the other lists.
-fn read_cursor(cursor: Str) -> Place? {
-  (digits, encoded) = cursor.cut('.')
-  score = try Size.of(try digits.to_int())
-  title = try codec.from_base64(try encoded)
-  (-score, try title.into_text())
 }

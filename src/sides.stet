@@ -76,9 +76,6 @@ fn State.apply_side_changes(edit self, page: Str, changes: SideChanges) {
   for editor in changes.added { @sides.put((page, editor), IsSide {}) }
 }
 
-// Where a page comes in the rankings: its score, negated, and its title.
-pub type Place = (Int, Text)
-
 // Returns the first `count` pages after `after` in the rankings on which `editor` is a side. That
 // shows who is on a side, so it takes a moderator.
 pub fn State.fought_pages(

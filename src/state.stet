@@ -11,7 +11,7 @@ import ./disputes {
   tally,
 }
 import ./history { NumberedHistory, Revision, Sequence, Title }
-import ./rankings { Wanted, rankings_reply }
+import ./rankings { PageSize, rankings_reply }
 import ./verdicts { Decision, Ruling, find_standings, total_open }
 
 pub type State {
@@ -160,20 +160,20 @@ pub fn State.record(edit self, page: Title, posted: [(Sequence, Revision)]) -> S
   added
 }
 
-// Lists the pages from the highest score down, and by title where they tie.
-pub fn State.rankings(self, cursor: Str, limit: Int) -> store.Page<(Text, Summary)> {
-  @summaries.all_by(it => it.rank).page(cursor, limit, (page, summary) => some((page, summary)))
+// Where a page comes in the rankings or the queue: its score or its open rounds, negated, and its
+// title.
+pub type Place = (Int, Text)
+
+// Lists up to `count` pages from the highest score down, and by title where they tie.
+pub fn State.rankings(self, after: Place?, count: Size) -> List<(Text, Summary)> {
+  @summaries.all_by(it => it.rank).after(after).limit(count).to_list()
 }
 
-// Lists the pages that have open rounds, each with how many, from the most down, and by title where
-// they tie.
-pub fn State.queue(
-  self,
-  cursor: Str,
-  limit: Int,
-  _moderator: Staff<Text>,
-) -> store.Page<(Text, Int)> {
-  @open_rounds.all_by(it => it.queue).page(cursor, limit, (page, open) => some((page, Int(open))))
+// Lists up to `count` pages that have open rounds, each with how many, from the most down, and by
+// title where they tie.
+pub fn State.queue(self, after: Place?, count: Size, _moderator: Staff<Text>) -> List<(Text, Int)> {
+  rows = @open_rounds.all_by(it => it.queue).after(after).limit(count).to_list()
+  rows.map(((page, open)) => (page, Int(open)))
 }
 
 // Call this for a page that's known to have a dispute.

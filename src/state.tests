@@ -91,7 +91,7 @@ test "a summary is corrected whichever part of it is wrong" {
   state.summaries.put("Coffee", wrong)
 
   state.correct_scores(state.misscored_pages())
-  expect state.rankings("", 10).items == [("Tea", right)]
+  expect state.rankings(none, 10) == [("Tea", right)]
 }
 
 test "correcting a page's score goes by its rulings" {
@@ -152,7 +152,7 @@ test "revisions in any order, and with repeats, rank as the model does" (seed: u
   rng.shuffle(edit deliveries)
   var state = State {}
   for (page, sequence, revision) in deliveries { _ = state.record(page, [(sequence, revision)]) }
-  expect state.rankings("", 10).items == expected.sorted_by(((_, summary)) => -summary.score)
+  expect state.rankings(none, 10) == expected.sorted_by(((_, summary)) => -summary.score)
   expect state.sides.all().keys() == expected_sides
 }
 

@@ -6,8 +6,8 @@ import settings
 import tasks
 import web
 import ../test/run {
-  History, Queue, QueuedPage, Rankings, Receipt, log_in, max_page_revisions, max_request_revisions,
-  settle, start, the_feed, war_entry,
+  Queue, QueuedPage, Rankings, log_in, max_page_revisions, max_request_revisions, post_war, settle,
+  start, the_feed, war_entry,
 }
 
 const max_page_rulings = 10_000
@@ -17,13 +17,6 @@ data NumberedRuling is Json { number: Int }
 data Rulings is Json { rulings: List<NumberedRuling>, next: Int? }
 data Dispute is Json { open: Int, ruling: Int }
 data Disputes is Json { disputes: List<Dispute> }
-
-fn post_war(feed: web.Client, page: Str, first: Int, count: Int) {
-  history = History { page, revisions: List.filled_by(count, i => war_entry(first + i)) }
-  if feed.post_json<Receipt>("/histories", json.encode(history)).added != count {
-    panic("a history wasn't added")
-  }
-}
 
 // All but the last ruling are made while the page is short, since each of them scores it.
 fn check_fullest_page(feed: web.Client, admin: web.Client) {

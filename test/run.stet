@@ -28,14 +28,14 @@ data Filed is Json { number: Int }
 pub data QueuedPage is Json { page: Text, open: Int }
 pub data Queue is Json { pages: List<QueuedPage>, next: Text? }
 
-// Starts the server, and waits until it says that it's ready.
-pub fn start() -> exec.Child {
+// Starts the server with any further settings, and waits until it says that it's ready.
+pub fn start(take more: List<exec.EnvVar> = []) -> exec.Child {
   program = settings.program("PROGRAM") else panic("PROGRAM isn't set")
   options = exec.Start {
     output: :pipe,
     error: :inherit,
     overrides: exec.any_environment(),
-    settings: [
+    settings: more + [
       exec.EnvVar { name: "FEED_TOKENS", value: "wiki:{feed_token}" },
       exec.EnvVar { name: "ADMIN_NAME", value: "boss" },
       exec.EnvVar { name: "ADMIN_PASSWORD", value: "{admin_password}" },
@@ -72,6 +72,13 @@ pub fn settle(admin: web.Client, page: Str, editors: List<Text>?, through: Int) 
 pub fn war_entry(sequence: Int) -> Entry {
   side = (sequence % 2).zero_pad(max_text_size)
   Entry { sequence, editor: side, fingerprint: side }
+}
+
+pub fn post_war(feed: web.Client, page: Str, first: Int, count: Int) {
+  history = History { page, revisions: List.filled_by(count, i => war_entry(first + i)) }
+  if feed.post_json<Receipt>("/histories", json.encode(history)).added != count {
+    panic("a history wasn't added")
+  }
 }
 
 fn war_revision(sequence: Int) -> Text {

@@ -1,8 +1,11 @@
 // Reads a full page from the built server when it has little memory to spare.
 import exec
 import settings
+import tasks
 import web
-import ./run { log_in, max_page_revisions, max_request_revisions, post_war, start, the_feed }
+import ./run {
+  log_in, max_page_revisions, max_request_revisions, post_war, start, the_feed, war_entry,
+}
 
 fn start_with_memory(limit: Literal) -> exec.Child {
   start([exec.EnvVar { name: "STET_MEMORY", value: "{limit}" }])
@@ -20,20 +23,34 @@ fn check_read(admin: web.Client, list: Str) {
   if status is not 200 | 503 | 507 { panic("/{list} got {status}") }
 }
 
-fn check_rankings(admin: web.Client) {
-  if admin.send("/rankings", web.Request {}).status() != some(200) { panic("the rankings failed") }
+fn check_lists(url: Url, times: Int) {
+  admin = log_in(url)
+  for list in ["disputes", "revisions", "rulings"] {
+    for _ in 0..times { check_read(admin, list) }
+    _ = tasks.map_index(4, _ => check_read(admin, list))
+  }
+
+  // These fail unless they get a 2xx.
+  _ = admin.request("/rankings", web.Request {})
+  _ = admin.request("/rankings?editor={war_entry(0).editor}", web.Request {})
+  _ = admin.request("/queue", web.Request {})
 }
 
 fn main() {
   url = settings.url("URL") else panic("URL isn't set")
-  server = start_with_memory("512M")
+  var server = start_with_memory("512M")
   feed = the_feed(url)
   post_long_war(feed, "War", max_page_revisions)
   for number in 0..5 { post_long_war(feed, "Page {number}", 25_000) }
+  check_lists(url, 10)
 
-  admin = log_in(url)
-  for _ in 0..10 { check_read(admin, "disputes") }
-  for _ in 0..10 { check_read(admin, "revisions") }
-  check_rankings(admin)
+  // These go from too little for any read of the full page to enough for each.
+  limits: [Literal] = ["448M", "540M", "640M"]
+  for limit in limits {
+    _ = exec.stop(server, :kill, 0s)
+    server = start_with_memory(limit)
+    check_lists(url, 2)
+  }
+
   if exec.stop(server, :term, 10s) is not :exited(0) { panic("the server didn't stop cleanly") }
 }

@@ -279,7 +279,7 @@ Only tested:
 - That no other reply to a stranger, a reader or a feed depends on an alias. The exception is that a
   feed which guesses a whole revision is told that it's a repeat. Nothing checks how long a reply takes.
 - That a full page can be posted, ruled on and read within the server's limits, with one dispute or
-  about 40,000, when there's plenty of memory.
+  about 40,000, when there's plenty of memory. With little, a read of it gets only 200, 503 or 507.
 - That a page with 200,000 revisions and 10,000 rulings can be read, and that a queue and an editor's
   list of 100,000 pages are listed in order. That takes over a minute, so `stet test` leaves it out.
   After `stet build`, run:

@@ -10,8 +10,10 @@ import ./rankings { PageSize }
 import ./state { database }
 
 pub fn add_routes(edit router: http.Router<Text>) {
-  router.read("GET /disputes", list_disputes)
-  router.read("GET /revisions", list_revisions)
+  router.with(queries.long_read, group => {
+    group.read("GET /disputes", list_disputes)
+    group.read("GET /revisions", list_revisions)
+  })
 }
 
 // A title goes in the query, since it may be "AC/DC" or "..", which a path would mangle.

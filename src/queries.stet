@@ -5,6 +5,11 @@ import format
 import url
 import server/http { Later, Request }
 
+// For a list whose work depends on what's stored, and not on `limit`. When memory is short, the
+// server doesn't let a read go on past its CPU limit, so this is all the time that a request has.
+// Other requests still run during a `database.read`.
+pub const long_read = http.Options { cpu: 30s }
+
 // Fails with 400 for a field that T doesn't have, in the words that a body's would get. That comes
 // first, so that a misspelled field is named, and not the one that's missing because of it.
 pub fn read<T: http.Query + Owned + http.Input>(request: Request, query: Later<T>) -> T {

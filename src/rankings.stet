@@ -10,7 +10,10 @@ import ./history { Alias }
 import ./queries
 import ./state { Place, State, database }
 
-pub fn add_routes(edit router: http.Router<Text>) { router.read("GET /rankings", list_rankings) }
+// A read of an editor's list may go through all of their pages.
+pub fn add_routes(edit router: http.Router<Text>) {
+  router.with(queries.long_read, group => group.read("GET /rankings", list_rankings))
+}
 
 pub type PageSize = Int where 1 <= it <= 200
 

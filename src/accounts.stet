@@ -32,9 +32,7 @@ pub fn add_routes(edit router: http.Router<Text>) {
 // becomes a reader. Call this before serving. It needs no disk space if there's nothing to change.
 pub fn install_admin() {
   members.add_admin_from_env("ADMIN_NAME", "ADMIN_PASSWORD", database, admin_role)
-
-  // A setting that isn't text names nobody.
-  name = (settings.text("ADMIN_NAME") catch _ { none }) else return
+  name = settings.text("ADMIN_NAME") else return
   admin = database.members().by_name(name) else return
   if admin.role == admin_role { demote_admins_except(admin.id) }
 }

@@ -1,7 +1,9 @@
 # Notes
 
 ## Open questions
-None.
+- Should every start that adds an admin log the moderators' names? Only one that demotes an admin
+  does. So a thief who appoints someone and then removes the admin's account leaves a moderator whom
+  no log or route shows.
 
 ## Rules that must always hold
 1. Going back past only my own changes never counts as conflict. Nor does withdrawing or remaking my

@@ -113,7 +113,8 @@ If the admin's password has leaked or is lost, or they've removed their account:
 2. Log in under the new name, and check that the reply has `"role":2`. If it doesn't, the old admin
    still has all of their access. The log says why, so mend that and restart.
 3. The start that demotes an admin logs each moderator's name. The old admin may have appointed
-   anyone, so dismiss those whom you don't know, by `DELETE /moderators/:name`.
+   anyone, so dismiss those whom you don't know, by `DELETE /moderators/:name`. If the old admin's
+   account was already removed, nobody is demoted, so the names aren't logged.
 4. Look for rulings that you don't trust, since each says who made it, and rule on those pairs again.
 
 Don't appoint an account whose password has leaked, since no route changes a password.
@@ -141,8 +142,8 @@ In the rankings, an editor's list and the queue, an empty `from` is the start, a
 that list's own `next` gets 400. A `next` stays good after a restart, and after its page has moved or
 left the list.
 
-Those four routes and `GET /disputes` answer 400 `unknown_name`, with the `field`, to a query field that
-they don't take. A caller who may not use the route gets 401 or 403 instead.
+Those four routes and `GET /disputes` answer 400 `unknown_name`, with the `field`, to a query field
+that they don't take. A caller who may not use the route gets 401 or 403 instead.
 
 A title may have 512 bytes, an alias or a fingerprint 256, and the body of `POST /histories` 4 MiB.
 A page holds 200,000 revisions, and after that a new one gets 409 `page_full`.
@@ -240,8 +241,8 @@ Proved of the stored data:
   it misses none. That a longer one misses none is only tested.
 
 Proved about paging through the rankings, an editor's list or the queue:
-- An empty `from` is read as the start of the list, and no other is. That any other is refused unless
-  it's written just as that list's `next` would be is checked on every call.
+- An empty `from` is read as the start of the list, and no other is. Any other has to be written just
+  as that list's `next` would be, which is checked on every call.
 
 Proved about aliases:
 - Without `editor`, the reply to `GET /rankings`, with its order and its `next`, depends on nothing
@@ -274,8 +275,8 @@ Only tested:
 - That a list accepts its own `next` and goes on from there, and that a checksum tells it from a
   damaged one or another list's.
 - Who may use each route, and that only moderators may pass `editor`.
-- That a replaced admin keeps no access, even if the start is cut short, and that the moderators are
-  logged.
+- That a replaced admin has only a member's access, even if the start is cut short, and that the
+  moderators' names are logged.
 - That no other reply to a stranger, a reader or a feed depends on an alias. The exception is that a
   feed which guesses a whole revision is told that it's a repeat. Nothing checks how long a reply takes.
 - That a full page can be posted, ruled on and read within the server's limits, with one dispute or

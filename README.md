@@ -113,8 +113,9 @@ If the admin's password has leaked or is lost, or they've removed their account:
 2. Log in under the new name, and check that the reply has `"role":2`. If it doesn't, the old admin
    still has all of their access. The log says why, so mend that and restart.
 3. The start that demotes an admin logs each moderator's name. The old admin may have appointed
-   anyone, so dismiss those whom you don't know, by `DELETE /moderators/:name`. If the old admin's
-   account was already removed, nobody is demoted, so the names aren't logged.
+   anyone, so dismiss those whom you don't know, by `DELETE /moderators/:name`. No other start logs
+   them, so if the old admin's account is gone, repeat steps 1 and 2 with yet another name. That
+   demotes the admin whom you've just added, and logs the moderators.
 4. Look for rulings that you don't trust, since each says who made it, and rule on those pairs again.
 
 Don't appoint an account whose password has leaked, since no route changes a password.

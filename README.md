@@ -49,6 +49,15 @@ The limits:
   undoes it. Two cleaners who each finish the other's job twice are in a dispute.
 - An edit that's partly withdrawn is already undone. So after `cy:a ann:b`, Bo undoes Ann just once,
   however often `ann:c ann:b bo:a` is repeated.
+- A real war can score 0, and so never reach the queue. Each of these does, after `cy:a` and however
+  many rounds:
+  - Someone edits another section between the rounds, so each text that's added is new:
+    `ann:b bo:a cy:a1 ann:b1 bo:a1 cy:a2`, and so on.
+  - Each side takes two saves to put its version back: `ann:b ann:b2 bo:c bo:c2`.
+  - Two fight two, and a side is only ever one editor: `ann:b bo:a di:b ed:a`.
+  - In `ann:b bo:c ann:a`, Bo never undoes Ann, since her own next edit has already undone her revert.
+- A bot that only signs one side's text can be named as a side. After `cy:a`, three rounds of
+  `ann:b bot:bs bo:a ann:bs bo:a` put it in a dispute with Bo, which a moderator can rule `ignored`.
 
 ## Rulings and the queue
 A moderator's verdict on a pair decides their dispute's **open rounds**:
@@ -62,7 +71,9 @@ and it returns. `settled` with no `editors` settles the whole page. That applies
 including those whose dispute appears later, except pairs that are then ignored or settled at least
 as far.
 
-The queue has the pages with open rounds. A ruling changes no score and no evidence.
+The queue has the pages with open rounds. A ruling changes no score and no evidence. A settled fight
+on a full page can't return to the queue, since its new revisions are refused, and only the feed is
+told.
 
 ## Running it
 Build it with `stet build`, and start it:
@@ -154,8 +165,9 @@ and after that a new one gets 409 `rulings_full`. A page that's full of revision
 
 Revisions are kept in memory as well as on disk. Each post scores its page afresh, which takes about
 25 ms for a full page, or 150 ms with the longest aliases and fingerprints, so load old revisions
-through `/histories`. A full page that's tangled throughout takes about 150 ms, or 450 ms with the
-longest fields. A ruling scores its page too, and takes about as long. A read of the queue takes
+through `/histories`. A full page that's tangled throughout takes about 150 ms, and has taken from
+0.4 to 0.9 s with the longest fields. Paging through 200,000 revisions takes a minute or two in all.
+A ruling scores its page too, and takes about as long. A read of the queue takes
 under a millisecond with 100,000 pages, as one of the rankings does.
 
 A read of an editor's list usually takes a millisecond or two with 100,000 pages. At worst it goes

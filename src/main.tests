@@ -48,13 +48,6 @@ fn post(page: Str, sequence: Int, editor: Str, fingerprint: Str) -> Reply {
   the_feed().post("/revisions", revision_json(page, sequence, editor, fingerprint))
 }
 
-// Posts a history in order, and numbers its revisions 10, 20, 30 and so on.
-fn post_in_order(page: Str, words: Str) {
-  for at, revision in history_of(words) {
-    expect post(page, (at + 1) * 10, revision.editor, revision.fingerprint).status() == 201
-  }
-}
-
 // Posts numbered revisions in one request.
 fn post_history(page: Str, sequences: [Int], words: Str) -> Reply {
   var entries = List<Text>()
@@ -70,6 +63,12 @@ fn post_history(page: Str, sequences: [Int], words: Str) -> Reply {
 
   the_feed()
     .post("/histories", "\{\"page\":{json.quote(page)},\"revisions\":[{entries.join(",")}]}")
+}
+
+// Posts a history that has to be accepted. Its revisions are numbered `step` apart, from `first`.
+fn add_history(page: Str, words: Str, first: Int = 1, step: Int = 1) {
+  sequences = List.filled_by(words.words().count(), at => first + at * step)
+  expect post_history(page, sequences, words).status() == 201
 }
 
 fn enter(path: Str, name: Str) -> TestClient {
@@ -139,10 +138,10 @@ test "pages are ranked by their disputes, and not by how busy they are" with sce
     reader = sign_up("reader")
     expect reader.get("/rankings").body == `{"pages":[],"next":null}`
 
-    post_in_order("Busy", "ann:a bo:b ann:c bo:d ann:e bo:f ann:g bo:h ann:i bo:j")
-    post_in_order("Attacked", "ann:a vandal:x ann:a vandal:y ann:a vandal:z ann:a")
-    post_in_order("Tea", short_war)
-    post_in_order("Yogurt", long_war)
+    add_history("Busy", "ann:a bo:b ann:c bo:d ann:e bo:f ann:g bo:h ann:i bo:j")
+    add_history("Attacked", "ann:a vandal:x ann:a vandal:y ann:a vandal:z ann:a")
+    add_history("Tea", short_war)
+    add_history("Yogurt", long_war)
 
     first = reader.get("/rankings?limit=3")
     expect first.json_at("pages.0") == `{"page":"Yogurt","score":3,"disputes":1,"revisions":8}`
@@ -156,7 +155,7 @@ test "pages are ranked by their disputes, and not by how busy they are" with sce
 test "a late revision can make a dispute, or show that there wasn't one" with scenarios {
   with_server(() => {
     reader = sign_up("reader")
-    post_in_order("Tea", "cy:a ann:b bo:a ann:b bo:a")
+    add_history("Tea", "cy:a ann:b bo:a ann:b bo:a", first: 10, step: 10)
     expect post("Tea", 5, "di", "b").status() == 201   // So Ann's first edit was a revert, of Cy.
     expect post("Tea", 15, "bo", "c").status() == 201  // And of Bo.
     expect reader.get("/rankings").int_at("pages.0.score") == 2
@@ -210,8 +209,8 @@ test "whatever fails, an acknowledged revision is kept, and a retry completes th
 test "a moderator sees the opposing sides and their revisions" with scenarios {
   with_server(() => {
     moderator = new_moderator("mod")
-    post_in_order("AC/DC", short_war)
-    post_in_order("Calm", "ann:a bo:b ann:a")
+    add_history("AC/DC", short_war, first: 10, step: 10)
+    add_history("Calm", "ann:a bo:b ann:a")
 
     reply = moderator.get("/disputes?page=AC/DC")
     expect reply.int_at("disputes.size") == 1 and reply.int_at("disputes.0.rounds") == 2
@@ -253,7 +252,7 @@ test "a moderator sees each of two fights, whichever way round they were posted"
 test "a member sees disputes only while an admin has them as a moderator" with scenarios {
   with_server(() => {
     (admin, moderator, member) = (log_in("boss"), new_moderator("mod"), sign_up("pat"))
-    post_in_order("Tea", short_war)
+    add_history("Tea", short_war)
     for client in [anonymous(), the_feed()] {
       expect client.get("/disputes?page=Tea").status() == 401
     }
@@ -297,7 +296,7 @@ test "a replaced admin is an ordinary member, until the new one appoints them" w
   with_server(() => {
     (boss, pat) = (log_in("boss"), new_moderator("pat.smith"))
     _ = sign_up("@pat")
-    post_from("Tea", 1, war_of(4))
+    add_history("Tea", war_of(4))
     expect boss.post("/rulings", warned_both).status() == 201
     ruled = boss.get("/rulings?page=Tea").body
 
@@ -536,7 +535,7 @@ test "a moderator reads a page's history, with what each revision restored and w
     with scenarios {
   with_server(() => {
     moderator = new_moderator("mod")
-    post_in_order("Tea", "ann:a vandal:x bo:a")
+    add_history("Tea", "ann:a vandal:x bo:a", first: 10, step: 10)
 
     first = moderator.get("/revisions?page=Tea&limit=2")
     expect first.int_at("revisions.size") == 2 and first.int_at("next") == 30
@@ -597,12 +596,6 @@ test "whatever fails, a history is saved with its score or not at all" with scen
   })
 }
 
-// Posts a history in one request, and numbers its revisions from `first` up.
-fn post_from(page: Str, first: Int, words: Str) {
-  sequences = List.filled_by(words.words().count(), at => first + at)
-  expect post_history(page, sequences, words).status() == 201
-}
-
 fn war_of(turns: Int) -> Text { "cy:a" + " ann:b bo:a".repeat(turns) }
 
 // `editors` is words, and "" leaves them out.
@@ -637,7 +630,7 @@ test "a ruling is a repeat only of the page's latest, with the same note and acc
     with scenarios {
   with_server(() => {
     mia = new_moderator("mia")
-    for page in ["Tea", "Te"] { post_from(page, 1, war_of(4)) }
+    for page in ["Tea", "Te"] { add_history(page, war_of(4)) }
     expect is_ruling(mia.post("/rulings", warned_both), 201, 1)
     expect is_ruling(rule(mia, "Tea", "bo ann", "settled", 9), 201, 2)
     expect is_ruling(rule(mia, "Te", "bo ann", "settled", 9), 201, 1)
@@ -658,8 +651,8 @@ test "a ruling is refused for its form, then its page, its dispute and its revis
     with scenarios {
   with_server(() => {
     mia = new_moderator("mia")
-    post_from("Tea", 1, war_of(4))
-    post_from("Calm", 1, "ann:a bo:b ann:a")
+    add_history("Tea", war_of(4))
+    add_history("Calm", "ann:a bo:b ann:a")
     for page in ["Tea", "Unknown"] {
       expect rule(mia, page, "ann bo", "settled").status() == 400
       expect rule(mia, page, "ann bo", "settled", -1).status() == 400
@@ -690,7 +683,7 @@ test "a ruling is refused for its form, then its page, its dispute and its revis
 test "a page's rulings are listed oldest first, and outlast their moderator" with scenarios {
   with_server(() => {
     (admin, mia) = (log_in("boss"), new_moderator("mia"))
-    for page in ["Te", "Tea", "Teas"] { post_from(page, 1, war_of(4)) }
+    for page in ["Te", "Tea", "Teas"] { add_history(page, war_of(4)) }
     expect rule(mia, "Teas", "ann bo", "reopened").status() == 201
 
     began = Clock.now().seconds()
@@ -747,7 +740,7 @@ fn standings(moderator: TestClient, page: Str) -> List<Text> {
 test "a dispute shows its open rounds and its ruling, and keeps its place" with scenarios {
   with_server(() => {
     mia = new_moderator("mia")
-    post_from("Rice", 1, war_of(4) + " di:c ed:a".repeat(3))
+    add_history("Rice", war_of(4) + " di:c ed:a".repeat(3))
     expect standings(mia, "Rice")
       == ["ann bo: rounds 3, open 3, ruling null", "di ed: rounds 2, open 2, ruling null"]
 
@@ -765,8 +758,8 @@ test "a page leaves the queue when it's settled or ignored, and returns if it's 
     with scenarios {
   with_server(() => {
     mia = new_moderator("mia")
-    post_from("Tea", 1, war_of(4))
-    post_from("Milk", 1, war_of(3))
+    add_history("Tea", war_of(4))
+    add_history("Milk", war_of(3))
     expect mia.get("/queue").body
       == `{"pages":[{"page":"Tea","open":3,"score":3},{"page":"Milk","open":2,"score":2}],`
         + `"next":null}`
@@ -778,16 +771,16 @@ test "a page leaves the queue when it's settled or ignored, and returns if it's 
 
     expect queued(mia) == [milk] and mia.get("/rankings").body == ranked
 
-    post_from("Tea", 10, "ann:b")
+    add_history("Tea", "ann:b", first: 10)
     expect queued(mia) == [milk]
-    post_from("Tea", 11, "bo:a")
+    add_history("Tea", "bo:a", first: 11)
     expect queued(mia) == [milk, "Tea: open 1, score 4"]
     expect standings(mia, "Tea") == ["ann bo: rounds 4, open 1, ruling 1"]
     disputes = mia.get("/disputes?page=Tea")
     expect [0, 1].sum(side => disputes.int_at("disputes.0.sides.{side}.reverts.size")) == 9
 
     expect is_ruling(rule(mia, "Tea", "ann bo", "ignored"), 201, 2)
-    post_from("Tea", 12, "ann:b bo:a")
+    add_history("Tea", "ann:b bo:a", first: 12)
     expect queued(mia) == [milk]
     expect is_ruling(rule(mia, "Tea", "ann bo", "reopened"), 201, 3)
     expect queued(mia) == ["Tea: open 5, score 5", milk]
@@ -808,7 +801,7 @@ test "settling a whole page covers later disputes, but not a pair that's ignored
     with scenarios {
   with_server(() => {
     (mia, ignored) = (new_moderator("mia"), "ann bo: rounds 2, open 0, ruling 1")
-    post_from("Rice", 1, "cy:a" + " ann:b bo:a di:c ed:a".repeat(3))
+    add_history("Rice", "cy:a" + " ann:b bo:a di:c ed:a".repeat(3))
     expect queued(mia) == ["Rice: open 4, score 4"]
 
     expect is_ruling(rule(mia, "Rice", "ann bo", "ignored"), 201, 1)
@@ -820,7 +813,7 @@ test "settling a whole page covers later disputes, but not a pair that's ignored
     settled = "di ed: rounds 2, open 0, ruling 3"
     expect standings(mia, "Rice") == [ignored, settled] and queued(mia).is_empty()
 
-    post_from("Rice", 14, "fay:d gus:a ".repeat(3))
+    add_history("Rice", "fay:d gus:a ".repeat(3), first: 14)
     expect standings(mia, "Rice") == [ignored, settled, "fay gus: rounds 2, open 2, ruling 3"]
     expect queued(mia) == ["Rice: open 2, score 6"]
   })
@@ -829,13 +822,13 @@ test "settling a whole page covers later disputes, but not a pair that's ignored
 test "late revisions from before a settlement open no rounds" with scenarios {
   with_server(() => {
     mia = new_moderator("mia")
-    post_from("Salt", 1, war_of(1))
-    post_from("Salt", 6, "ann:b bo:a ".repeat(3))
+    add_history("Salt", war_of(1))
+    add_history("Salt", "ann:b bo:a ".repeat(3), first: 6)
     expect is_conflict(rule(mia, "Salt", "ann bo", "settled", 5), "unknown_revision")
     expect is_ruling(rule(mia, "Salt", "ann bo", "settled", 9), 201, 1)
     expect queued(mia) == ["Salt: open 1, score 3"]
 
-    post_from("Salt", 4, "ann:b bo:a")
+    add_history("Salt", "ann:b bo:a", first: 4)
     expect queued(mia) == ["Salt: open 1, score 4"]
   })
 }
@@ -843,10 +836,10 @@ test "late revisions from before a settlement open no rounds" with scenarios {
 test "a ruling still applies when its dispute is dissolved and returns" with scenarios {
   with_server(() => {
     mia = new_moderator("mia")
-    post_in_order("Oats", short_war)
+    add_history("Oats", short_war, first: 10, step: 10)
     expect is_ruling(rule(mia, "Oats", "ann bo", "ignored"), 201, 1)
 
-    post_from("Oats", 45, "ann:a")
+    add_history("Oats", "ann:a", first: 45)
     expect is_conflict(rule(mia, "Oats", "ann bo", "reopened"), "no_dispute")
     expect is_ruling(rule(mia, "Oats", "ann bo", "ignored"), 200, 1)
     expect queued(mia).is_empty()
@@ -859,7 +852,7 @@ test "a ruling still applies when its dispute is dissolved and returns" with sce
 
 test "only a moderator can rule, or read the rulings or the queue" with scenarios {
   with_server(() => {
-    post_from("Tea", 1, war_of(4))
+    add_history("Tea", war_of(4))
     for (client, status) in [(sign_up("pat"), 403), (the_feed(), 401), (anonymous(), 401)] {
       expect client.post("/rulings", warned_both).status() == status
       for path in ["/rulings?page=Tea", "/queue"] { expect client.get(path).status() == status }
@@ -873,7 +866,7 @@ test "whatever fails while moderators and the feed act at once, an acknowledged 
     with scenarios {
   with_server(() => {
     moderators = [new_moderator("mia"), log_in("boss")]
-    post_from("Tea", 1, war_of(4))
+    add_history("Tea", war_of(4))
     throughs = [9, 7]
     replies = simulate(() => tasks.map_index(3, i => {
       moderator = moderators.get(i) else return post_history("Tea", [10, 11], "ann:b bo:a")
@@ -904,7 +897,7 @@ test "whatever fails while moderators and the feed act at once, an acknowledged 
 test "a ruling that's posted twice at once is added once" with scenarios {
   with_server(() => {
     mia = new_moderator("mia")
-    post_from("Tea", 1, war_of(4))
+    add_history("Tea", war_of(4))
     replies = simulate(only: [], () => tasks.map_index(2, _ => mia.post("/rulings", warned_both)))
     for status in [200, 201] { expect replies.any(reply => is_ruling(reply, status, 1)) }
   })
@@ -1067,6 +1060,30 @@ test "the replies agree with the model, whatever has arrived or been refused" (s
   })
 }
 
+test "a history reads the same, whether it's posted whole or a revision at a time" (seed: u64)
+    with scenarios {
+  with_server(() => {
+    var rng = random.new(seed), words = ""
+    for at, revision in random_history(edit rng) {
+      expect post("Singly", at + 1, revision.editor, revision.fingerprint).status() == 201
+      words += " {revision.editor}:{revision.fingerprint}"
+    }
+
+    add_history("Whole", words)
+    admin = log_in("boss")
+    for list in ["disputes", "revisions"] {
+      expect admin.get("/{list}?page=Singly").json_at(list)
+        == admin.get("/{list}?page=Whole").json_at(list)
+    }
+
+    for path in ["/rankings", "/rankings?editor=e0", "/rankings?editor=e1", "/queue"] {
+      reply = admin.get(path)
+      expect reply.int_at("pages.size") == 0
+        or reply.json_at("pages.0").replace("Singly", "Whole") == reply.json_at("pages.1")
+    }
+  })
+}
+
 test "both routes keep a revision byte for byte" with scenarios {
   with_server(() => {
     expect post("Tea", 1, "Ann", "Ab").status() == 201
@@ -1082,10 +1099,10 @@ test "both routes keep a revision byte for byte" with scenarios {
 test "a list has 50 items by default, and 200 at most" with scenarios {
   with_server(() => {
     expect post_history("Tea", List.filled_by(201, at => at), "ann:a ".repeat(201)).status() == 201
-    for number in 0..200 { post_from("Page {number}", 1, short_war) }
+    for number in 0..200 { add_history("Page {number}", short_war) }
 
     admin = log_in("boss")
-    post_from("War", 0, war_of(100))
+    add_history("War", war_of(100), first: 0)
     for through in 0..=200 {
       expect rule(admin, "War", "", "settled", through).status() == 201
     }
@@ -1175,22 +1192,22 @@ test "an editor's list has the pages where they're a side, including those that 
       expect admin.get("/rankings?editor={editor}").status() == 400
     }
 
-    post_from("Jam", 1, "cy:a" + " di:b hal:a".repeat(8))
-    post_from("Figs", 1, "cy:a" + " di:b hal:a".repeat(2))
-    post_from("Kale", 1, "cy:a" + " di:b ed:a".repeat(3))
+    add_history("Jam", "cy:a" + " di:b hal:a".repeat(8))
+    add_history("Figs", "cy:a" + " di:b hal:a".repeat(2))
+    add_history("Kale", "cy:a" + " di:b ed:a".repeat(3))
     first = json.decode<Rankings>(admin.get("/rankings?editor=di&limit=2").body)
     expect first.pages.map(it => "{it.page} {it.score}") == ["Jam 7", "Rice 6"]
     expect admin.get("/rankings?editor=di&limit=2&from={first.next else ""}").body
       == `{"pages":[{"page":"Kale","score":2,"disputes":1,"revisions":7}],"next":null}`
 
-    post_from("Figs", 6, "di:b")
+    add_history("Figs", "di:b", first: 6)
     expect fights(admin, "di") == ["Jam 7", "Rice 6", "Figs 2", "Kale 2"]
-    post_from("Kale", 8, "ann:c ed:a")
+    add_history("Kale", "ann:c ed:a", first: 8)
     expect fights(admin, "ann") == anns
 
-    post_in_order("Plum", "cy:a kim:b lee:a kim:b lee:a kim:b")
+    add_history("Plum", "cy:a kim:b lee:a kim:b lee:a kim:b", first: 10, step: 10)
     expect fights(admin, "lee") == ["Plum 2"]
-    post_from("Plum", 45, "kim:a")
+    add_history("Plum", "kim:a", first: 45)
     expect fights(admin, "lee").is_empty() and fights(admin, "kim").is_empty()
 
     scenarios.kill()
@@ -1213,7 +1230,7 @@ test "an editor's list is complete, wherever their pages are in the rankings" wi
       }
 
       opponents["Page {number}"] = opponent
-      post_from("Page {number}", 1, "cy:a" + " ann:b {opponent}:a".repeat(rounds + 1))
+      add_history("Page {number}", "cy:a" + " ann:b {opponent}:a".repeat(rounds + 1))
     }
 
     all = read_rankings(mia, 50)
@@ -1230,7 +1247,7 @@ test "an editor's list is complete, wherever their pages are in the rankings" wi
 test "only a moderator can narrow the rankings to an editor" with scenarios {
   with_server(() => {
     (mia, reader) = (new_moderator("mia"), sign_up("reader"))
-    post_in_order("Tea", short_war)
+    add_history("Tea", short_war)
     for (client, status) in [(reader, 403), (the_feed(), 401), (anonymous(), 401)] {
       for editor in ["ann", "nobody"] {
         expect client.get("/rankings?editor={editor}").status() == status
@@ -1248,7 +1265,7 @@ test "an editor's list goes on from a page that has left it, and refuses a bad c
     with scenarios {
   with_server(() => {
     mia = new_moderator("mia")
-    for page in ["A.é?>", "B", "C"] { post_in_order(page, short_war) }
+    for page in ["A.é?>", "B", "C"] { add_history(page, short_war, first: 10, step: 10) }
     first = mia.get("/rankings?editor=ann&limit=1")
     expect mia.get("/rankings?editor=ann&limit=3").json_at("next") == "null"
 
@@ -1257,7 +1274,7 @@ test "an editor's list goes on from a page that has left it, and refuses a bad c
       expect refuses_field(mia.get("/rankings?editor=ann&limit=1&from={bad}"), "from")
     }
 
-    post_from("A.é?>", 45, "ann:a")
+    add_history("A.é?>", "ann:a", first: 45)
     expect mia.get("/rankings?editor=ann&from={first.text_at("next")}").body
       == mia.get("/rankings?editor=ann").body
     expect fights(mia, "ann") == ["B 2", "C 2"]
@@ -1268,10 +1285,10 @@ test "an editor's list goes on from a page that has left it, and refuses a bad c
 fn start_with_nine_pages() {
   write_rulings_release_data()
   start(["DATA=old"])
-  post_from("Jam", 1, "cy:a" + " di:b hal:a".repeat(8))
-  post_from("Figs", 1, "cy:a" + " di:b hal:a".repeat(2) + " di:b")
-  post_from("Kale", 1, "cy:a" + " di:b ed:a".repeat(3))
-  post_from("Plum", 1, "cy:a")
+  add_history("Jam", "cy:a" + " di:b hal:a".repeat(8))
+  add_history("Figs", "cy:a" + " di:b hal:a".repeat(2) + " di:b")
+  add_history("Kale", "cy:a" + " di:b ed:a".repeat(3))
+  add_history("Plum", "cy:a")
 }
 
 fn refuses_field(reply: Reply, field: Str) -> Bool {
@@ -1320,7 +1337,7 @@ test "every list refuses every field that it doesn't take" (seed: u64) with scen
 
     var rng = random.new(seed)
     admin = log_in("boss")
-    post_in_order("Tea", short_war)
+    add_history("Tea", short_war)
     (known, odd) =
       (["page", "editor", "from", "limit", ""], ["", "s", "?", ";", "[]", " ", "é", "&"])
     for (path, query, taken) in list_routes {
@@ -1398,7 +1415,7 @@ test "a list goes on from just where its own next was, and refuses any other fro
     admin = log_in("boss")
     pages: List<Text> = ["A.é?>", "B", "B.", "B\u{0}", "w".repeat(512)]
     for page in pages {
-      post_in_order(page, if rng.below(2) == 0 { short_war } else { long_war })
+      add_history(page, if rng.below(2) == 0 { short_war } else { long_war }, first: 10, step: 10)
     }
 
     lists = [
@@ -1415,9 +1432,9 @@ test "a list goes on from just where its own next was, and refuses any other fro
     for page in pages {
       match rng.below(4) {
         0 => {}
-        1 => post_from(page, 100, "bo:a ann:b ".repeat(2))
+        1 => add_history(page, "bo:a ann:b ".repeat(2), first: 100)
         2 => expect rule(admin, page, "ann bo", "ignored").status() == 201
-        else => post_from(page, 45, "ann:a")
+        else => add_history(page, "ann:a", first: 45)
       }
     }
 
@@ -1459,7 +1476,7 @@ test "the server doesn't start until it can save its corrections" with scenarios
 test "the server starts on a full disk if its scores are up to date" with scenarios {
   with_server(() => {
     reader = sign_up("reader")
-    post_in_order("Tea", short_war)
+    add_history("Tea", short_war, first: 10, step: 10)
     mia = new_moderator("mia")
     expect rule(mia, "Tea", "", "settled", 40).status() == 201
     power_loss()
@@ -1492,7 +1509,11 @@ test "no stranger, reader or dismissed moderator can tell who edited a page" wit
     post_secret_war(edit worlds, [anonymous(), reader, dismissed])
 
     // These tie with it, so an alias could show in the order, or in a cursor.
-    for page in ["Coffee", "Water"] { post_in_order(page, "di:a ed:b di:a ed:b di:a ed:b") }
+    for page in ["Coffee", "Water"] {
+      add_history(page, "di:a ed:b di:a ed:b di:a")
+      expect post(page, 6, "ed", "b").status() == 201
+    }
+
     next = reader.get("/rankings?limit=2").text_at("next")
     worlds.also_get(["/rankings?from={next}"])
   })
@@ -1502,12 +1523,12 @@ test "nobody but a moderator can tell that there's a ruling" with scenarios {
   set_time_limit(2m)
   two_worlds.run(with_server, worlds => {
     (mia, reader) = (new_moderator("mia"), sign_up("reader"))
-    for page in ["Coffee", "Tea", "Water"] { post_from(page, 1, war_of(4)) }
+    for page in ["Coffee", "Tea", "Water"] { add_history(page, war_of(4)) }
     outsiders = [anonymous(), reader, the_feed()]
     _ = worlds.secretly(owner: mia, outsiders: outsiders, () => mia.post("/rulings", warned_both))
 
     for outsider in outsiders { _ = outsider.post("/rulings", warned_both) }
-    post_from("Tea", 10, "bo:a")
+    add_history("Tea", "bo:a", first: 10)
     expect post("Tea", 11, "bo", "a").status() == 201
     next = reader.get("/rankings?limit=2").text_at("next")
     worlds.also_get(["/rankings?from={next}", "/rulings?page=Tea", "/disputes?page=Tea"])
@@ -1536,7 +1557,10 @@ test "a feed that guesses wrong can't tell who edited a page" with scenarios {
 // themselves, including any that's added later.
 fn set_up_customer(name: Str) -> Customer {
   (admin, moderator, reader) = (log_in("boss"), new_moderator("{name}-mod"), sign_up(name))
-  post_in_order(name, short_war)
+  for at, revision in history_of(short_war) {
+    expect post(name, (at + 1) * 10, revision.editor, revision.fingerprint).status() == 201
+  }
+
   expect post_history(name, [70, 80], "bo:a ann:b").status() == 201
   for verdict in ["ignored", "reopened"] {
     expect rule(moderator, name, "ann bo", verdict).status() == 201
@@ -1548,7 +1572,7 @@ fn set_up_customer(name: Str) -> Customer {
     expect moderator.get("{path}?page={name}").status() == 200
   }
 
-  post_from("{name} too", 1, short_war)
+  add_history("{name} too", short_war)
   for path in ["/rankings", "/queue"] {
     next = moderator.get("{path}?limit=1").text_at("next")
     expect moderator.get("{path}?from={next}").status() == 200

@@ -1,5 +1,5 @@
 // These tests run the real server on a simulated network, disk and clock.
-import json
+import json { Json }
 import random
 import tasks
 import server/access_test { Customer }
@@ -18,11 +18,13 @@ import ./verdicts { Decision, Standing }
 const feed_token = "the-feed-token-for-tests"
 const other_feed_token = "another-feed-token-for-tests"
 
+fn password_of(name: Str) -> Text { "{name} has a long password" }
+
 fn with_server(scene: fn()) {
   settings = [
     "FEED_TOKENS=wiki:{feed_token},mirror:{other_feed_token}",
     "ADMIN_NAME=boss",
-    "ADMIN_PASSWORD=boss password",
+    "ADMIN_PASSWORD={password_of("boss")}",
   ]
   scenarios.run(main, settings: settings, scene)
 }
@@ -71,13 +73,15 @@ fn add_history(page: Str, words: Str, first: Int = 1, step: Int = 1) {
   expect post_history(page, sequences, words).status() == 201
 }
 
-fn enter(path: Str, name: Str) -> TestClient {
-  as_user(name).with_login(anonymous().post(path, "name={name}&password={name}+password", :form))
+// `path` is /join or /login.
+fn send_password(path: Str, name: Str) -> Reply {
+  anonymous()
+    .post(path, json.object().put("name", name).put("password", password_of(name)).finish())
 }
 
-fn sign_up(name: Str) -> TestClient { enter("/join", name) }
+fn sign_up(name: Str) -> TestClient { as_user(name).with_login(send_password("/join", name)) }
 
-fn log_in(name: Str) -> TestClient { enter("/login", name) }
+fn log_in(name: Str) -> TestClient { as_user(name).with_login(send_password("/login", name)) }
 
 fn new_moderator(name: Str) -> TestClient {
   member = sign_up(name)
@@ -280,8 +284,7 @@ test "if the admin leaves, their name gives no rights, and a new name adds anoth
     start([])
     expect stranger.get("/disputes?page=Tea").status() == 403
 
-    scenarios.kill()
-    start(["ADMIN_NAME=chief", "ADMIN_PASSWORD=chief password"])
+    restart_with_admin("chief")
     _ = sign_up("pat")
     expect log_in("chief").put("/moderators/pat", "").status() == 204
   })
@@ -289,7 +292,7 @@ test "if the admin leaves, their name gives no rights, and a new name adds anoth
 
 fn restart_with_admin(name: Str) {
   scenarios.kill()
-  start(["ADMIN_NAME={name}", "ADMIN_PASSWORD={name} password"])
+  start(["ADMIN_NAME={name}", "ADMIN_PASSWORD={password_of(name)}"])
 }
 
 test "a replaced admin is an ordinary member, until the new one appoints them" with scenarios {
@@ -329,7 +332,7 @@ fn start_with_earlier_account(name: Str, role: Int) {
   scenarios.kill()
   scenarios.main_host().run_function(() => {
     with saved_state.Store = database.open() {
-      password = members.hash_password("{name} password", database)
+      password = members.hash_password(password_of(name), database)
       database.change(rules.no_caller(), (_, tx) => {
         added = members.add_account(edit tx, name, password, database)
         members.set_role(edit tx, added.id, role, members.allowed_by_app(), database)
@@ -434,7 +437,7 @@ test "whatever fails as an admin is replaced, the server doesn't serve with two"
     simulate(() => restart_with_admin("chief"))
 
     // A fault can keep the new admin from being added, and then no role changes.
-    login = anonymous().post("/login", "name=chief&password=chief+password", :form)
+    login = send_password("/login", "chief")
     expect role_of(boss) == if login.status() == 200 { Role.reader } else { Role.admin }
 
     restart_with_admin("chief")
@@ -442,18 +445,24 @@ test "whatever fails as an admin is replaced, the server doesn't serve with two"
   })
 }
 
-fn send_login(path: Str, name: Str) -> Reply {
-  anonymous()
-    .post(path, json.object().put("name", name).put("password", "a long password").finish())
+test "a name and a password may be sent as a form" with scenarios {
+  with_server(() => {
+    for path in ["/join", "/login"] {
+      reply = anonymous().post(path, "name=pat&password=pat+has+a+long+password", :form)
+      expect role_of(as_user("pat").with_login(reply)) == :reader
+    }
+
+    expect role_of(log_in("pat")) == :reader
+  })
 }
 
 test "nobody can join under an email address" with scenarios {
   with_server(() => {
     for name in ["pat@example.org", "pat@home", "pat@", "@pat@home", "é@"] {
-      refusal = send_login("/join", name)
+      refusal = send_password("/join", name)
       expect refusal.status() == 400 and refusal.text_at("error") == "bad_name"
       expect refusal.text_at("message").contains("choose another")
-      expect send_login("/login", name).status() == 401
+      expect send_password("/login", name).status() == 401
     }
 
     form = "name=pat%40home&password=a+long+password"
@@ -512,7 +521,7 @@ test "every name that joining accepts can be appointed and dismissed" (seed: u64
     admin = log_in("boss")
     for _ in 0..20 {
       name = List.filled_by(1 + rng.below(4), _ => name_parts[rng.below(name_parts.size)]).join("")
-      joined = send_login("/join", name)
+      joined = send_password("/join", name)
       if joined.status() != 200 {
         expect joined.text_at("error") is "bad_name" | "taken"
         continue
@@ -751,7 +760,8 @@ test "a dispute shows its open rounds and its ruling, and keeps its place" with 
 }
 
 fn queued(moderator: TestClient) -> List<Text> {
-  read_queue(moderator, 1).map(it => "{it.page}: open {it.open}, score {it.score}")
+  read_pages<QueuedPage>(moderator, "/queue?limit=1")
+    .map(it => "{it.page}: open {it.open}, score {it.score}")
 }
 
 test "a page leaves the queue when it's settled or ignored, and returns if it's resumed or reopened"
@@ -903,23 +913,13 @@ test "a ruling that's posted twice at once is added once" with scenarios {
   })
 }
 
-// These three follow `next` to the end, a few items at a time.
-fn read_rankings(reader: TestClient, limit: Int, editor: Str? = none) -> List<RankedPage> {
-  narrowing = if editor is some(alias) { "&editor={alias.percent_encode()}" } else { "" }
-  var pages = List<RankedPage>(), from = ""
+// Follows `next` to the end of a list of pages. `path` has to have a query.
+fn read_pages<T: Json + Owned>(client: TestClient, path: Str) -> List<T> {
+  var pages = List<T>(), from = ""
   loop {
-    reply = json.decode<Rankings>(reader.get("/rankings?limit={limit}&from={from}{narrowing}").body)
-    pages.extend(reply.pages)
-    from = reply.next else return pages
-  }
-}
-
-fn read_queue(moderator: TestClient, limit: Int) -> List<QueuedPage> {
-  var pages = List<QueuedPage>(), from = ""
-  loop {
-    reply = json.decode<Queue>(moderator.get("/queue?limit={limit}&from={from}").body)
-    pages.extend(reply.pages)
-    from = reply.next else return pages
+    reply = client.get("{path}&from={from}")
+    pages.append(json.decode<List<T>>(reply.json_at("pages")))
+    from = json.decode<Text?>(reply.json_at("next")) else return pages
   }
 }
 
@@ -1049,14 +1049,14 @@ test "the replies agree with the model, whatever has arrived or been refused" (s
     }
 
     expected.sort_by(ranked => (-ranked.score, ranked.page[..]))
-    expect read_rankings(admin, 1 + rng.below(4)) == expected
+    expect read_pages<RankedPage>(admin, "/rankings?limit={1 + rng.below(4)}") == expected
     for editor in ["e0", "e1", "e2", "e3", "forger"] {
-      expect read_rankings(admin, 1 + rng.below(4), editor)
+      expect read_pages<RankedPage>(admin, "/rankings?editor={editor}&limit={1 + rng.below(4)}")
         == expected.filter(ranked => sides.has((ranked.page, editor)))
     }
 
     expected_queue.sort_by(it => (-it.open, it.page[..]))
-    expect read_queue(admin, 1 + rng.below(4)) == expected_queue
+    expect read_pages<QueuedPage>(admin, "/queue?limit={1 + rng.below(4)}") == expected_queue
   })
 }
 
@@ -1122,6 +1122,12 @@ test "a list has 50 items by default, and 200 at most" with scenarios {
   })
 }
 
+// Stops the server, and puts an earlier release's files in the folder old/.
+fn write_old_data(files: [(Str, [u8])]) {
+  scenarios.kill()
+  for (name, contents) in files { scenarios.write_file("old/{name}", contents) }
+}
+
 // The first release saved this, with a score of 2 for Tinkering and 0 for Two fights. After "cy:a",
 // one has "ann:b ann:a bo:c bo:a" 4 times, and the other "ann:b bo:a di:c ed:a" 20 times.
 const first_release_data = embed "first_release_data/"
@@ -1129,8 +1135,7 @@ const first_release_data = embed "first_release_data/"
 test "data from the first release is ranked by today's rules, even if a start is cut short"
     with scenarios {
   with_server(() => {
-    scenarios.kill()
-    for (name, contents) in first_release_data { scenarios.write_file("old/{name}", contents) }
+    write_old_data(first_release_data)
     simulate(() => start(["DATA=old"]))
 
     expect sign_up("reader").get("/rankings").json_at("pages")
@@ -1145,15 +1150,10 @@ test "data from the first release is ranked by today's rules, even if a start is
 // where Fay and Gus fight too.
 const rulings_release_data = embed "rulings_release_data/"
 
-fn write_rulings_release_data() {
-  scenarios.kill()
-  for (name, contents) in rulings_release_data { scenarios.write_file("old/{name}", contents) }
-}
-
 test "data from the release that brought rulings keeps its queue, even if a start is cut short"
     with scenarios {
   with_server(() => {
-    write_rulings_release_data()
+    write_old_data(rulings_release_data)
     simulate(() => start(["DATA=old"]))
     admin = log_in("boss")
     expect fights(admin, "fay") == ["Rice 6"]
@@ -1167,7 +1167,8 @@ test "data from the release that brought rulings keeps its queue, even if a star
 }
 
 fn fights(moderator: TestClient, editor: Str) -> List<Text> {
-  read_rankings(moderator, 50, editor).map(it => "{it.page} {it.score}")
+  read_pages<RankedPage>(moderator, "/rankings?editor={editor.percent_encode()}")
+    .map(it => "{it.page} {it.score}")
 }
 
 const no_pages = `{"pages":[],"next":null}`
@@ -1175,7 +1176,7 @@ const no_pages = `{"pages":[],"next":null}`
 test "an editor's list has the pages where they're a side, including those that were already stored"
     with scenarios {
   with_server(() => {
-    write_rulings_release_data()
+    write_old_data(rulings_release_data)
     start(["DATA=old"])
     admin = log_in("boss")
     anns: List<Text> = ["Rice 6", "Tea 5", "Salt 4", "Milk 2", "Oats 2"]
@@ -1213,7 +1214,7 @@ test "an editor's list has the pages where they're a side, including those that 
     scenarios.kill()
     start(["DATA=old"])
     expect fights(admin, "hal") == ["Jam 7", "Figs 2"]
-    expect read_rankings(admin, 50).map(it => it.page)
+    expect read_pages<RankedPage>(admin, "/rankings?limit=50").map(it => it.page)
       == ["Jam", "Rice", "Tea", "Salt", "Figs", "Kale", "Milk", "Oats", "Plum"]
   })
 }
@@ -1233,11 +1234,11 @@ test "an editor's list is complete, wherever their pages are in the rankings" wi
       add_history("Page {number}", "cy:a" + " ann:b {opponent}:a".repeat(rounds + 1))
     }
 
-    all = read_rankings(mia, 50)
+    all = read_pages<RankedPage>(mia, "/rankings?limit=50")
     for limit in [1, 3, 4, 50] {
-      expect read_rankings(mia, limit, "ann") == all
+      expect read_pages<RankedPage>(mia, "/rankings?editor=ann&limit={limit}") == all
       for editor in ["top", "bottom", "scattered"] {
-        expect read_rankings(mia, limit, editor)
+        expect read_pages<RankedPage>(mia, "/rankings?editor={editor}&limit={limit}")
           == all.filter(it => opponents.get(it.page) is some(opponent) and opponent == editor)
       }
     }
@@ -1283,7 +1284,7 @@ test "an editor's list goes on from a page that has left it, and refuses a bad c
 
 // The rankings are Jam, Rice, Tea, Salt, Figs, Kale, Milk, Oats and Plum.
 fn start_with_nine_pages() {
-  write_rulings_release_data()
+  write_old_data(rulings_release_data)
   start(["DATA=old"])
   add_history("Jam", "cy:a" + " di:b hal:a".repeat(8))
   add_history("Figs", "cy:a" + " di:b hal:a".repeat(2) + " di:b")
@@ -1457,8 +1458,7 @@ test "a list goes on from just where its own next was, and refuses any other fro
 
 test "the server doesn't start until it can save its corrections" with scenarios {
   with_server(() => {
-    scenarios.kill()
-    for (name, contents) in first_release_data { scenarios.write_file("old/{name}", contents) }
+    write_old_data(first_release_data)
     scenarios.set_disk_fault(:full)
     since = scenarios.checkpoint()
 

@@ -300,7 +300,7 @@ test "a replaced admin is an ordinary member, until the new one appoints them" w
     (boss, pat) = (log_in("boss"), new_moderator("pat.smith"))
     _ = sign_up("@pat")
     add_history("Tea", war_of(4))
-    expect boss.post("/rulings", warned_both).status() == 201
+    expect warn_both(boss).status() == 201
     ruled = boss.get("/rulings?page=Tea").body
 
     since = scenarios.checkpoint()
@@ -614,6 +614,7 @@ fn rule(
   editors: Str,
   verdict: Str,
   through: Int? = none,
+  note: Str? = none,
 ) -> Reply {
   var body = json.object().put("page", page).put("verdict", verdict)
   if not editors.is_empty() {
@@ -621,6 +622,7 @@ fn rule(
   }
 
   if through is some(sequence) { body = body.put("through", sequence) }
+  if note is some(text) { body = body.put("note", text) }
   moderator.post("/rulings", body.finish())
 }
 
@@ -628,19 +630,21 @@ fn is_ruling(reply: Reply, status: Int, number: Int) -> Bool {
   reply.status() == status and reply.body == json.object().put("number", number).finish()
 }
 
-fn is_conflict(reply: Reply, code: Str) -> Bool {
+fn is_refused_as(reply: Reply, code: Str) -> Bool {
   reply.status() == 409 and reply.text_at("error") == code
 }
 
-const warned_both =
-  `{"page":"Tea","editors":["bo","ann"],"verdict":"settled","through":9,"note":"Warned both"}`
+// This settles a `war_of(4)` on Tea through its last revision.
+fn warn_both(moderator: TestClient) -> Reply {
+  rule(moderator, "Tea", "bo ann", "settled", 9, "Warned both")
+}
 
 test "a ruling is a repeat only of the page's latest, with the same note and account"
     with scenarios {
   with_server(() => {
     mia = new_moderator("mia")
     for page in ["Tea", "Te"] { add_history(page, war_of(4)) }
-    expect is_ruling(mia.post("/rulings", warned_both), 201, 1)
+    expect is_ruling(warn_both(mia), 201, 1)
     expect is_ruling(rule(mia, "Tea", "bo ann", "settled", 9), 201, 2)
     expect is_ruling(rule(mia, "Te", "bo ann", "settled", 9), 201, 1)
 
@@ -648,11 +652,11 @@ test "a ruling is a repeat only of the page's latest, with the same note and acc
     start([])
     scenarios.wait(5s)
     expect is_ruling(rule(log_in("mia"), "Tea", "ann bo", "settled", 9), 200, 2)
-    expect is_ruling(mia.post("/rulings", warned_both), 201, 3)
+    expect is_ruling(warn_both(mia), 201, 3)
 
     expect mia.delete("/me").status() == 204
-    expect is_ruling(new_moderator("mia").post("/rulings", warned_both), 201, 4)
-    expect is_ruling(log_in("boss").post("/rulings", warned_both), 201, 5)
+    expect is_ruling(warn_both(new_moderator("mia")), 201, 4)
+    expect is_ruling(warn_both(log_in("boss")), 201, 5)
   })
 }
 
@@ -677,15 +681,15 @@ test "a ruling is refused for its form, then its page, its dispute and its revis
     }
 
     expect rule(mia, "Unknown", "ann cy", "settled", 99).status() == 404
-    expect is_conflict(rule(mia, "Tea", "ann cy", "settled", 99), "no_dispute")
-    expect is_conflict(rule(mia, "Calm", "", "settled", 99), "no_dispute")
+    expect is_refused_as(rule(mia, "Tea", "ann cy", "settled", 99), "no_dispute")
+    expect is_refused_as(rule(mia, "Calm", "", "settled", 99), "no_dispute")
     for editors in ["ann bo", ""] {
-      expect is_conflict(rule(mia, "Tea", editors, "settled", 10), "unknown_revision")
+      expect is_refused_as(rule(mia, "Tea", editors, "settled", 10), "unknown_revision")
     }
 
     longest = "é".repeat(500)
-    expect mia.post("/rulings", warned_both.replace("Warned both", longest + "!")).status() == 400
-    expect is_ruling(mia.post("/rulings", warned_both.replace("Warned both", longest)), 201, 1)
+    expect rule(mia, "Tea", "bo ann", "settled", 9, longest + "!").status() == 400
+    expect is_ruling(rule(mia, "Tea", "bo ann", "settled", 9, longest), 201, 1)
   })
 }
 
@@ -696,14 +700,14 @@ test "a page's rulings are listed oldest first, and outlast their moderator" wit
     expect rule(mia, "Teas", "ann bo", "reopened").status() == 201
 
     began = Clock.now().seconds()
-    expect mia.post("/rulings", warned_both).status() == 201
+    expect warn_both(mia).status() == 201
     expect rule(mia, "Tea", "bo ann", "ignored").status() == 201
     whole_page = `{"page":"Tea","editors":null,"verdict":"settled","through":1,"note":""}`
     expect admin.post("/rulings", whole_page).status() == 201
     ended = Clock.now().seconds()
 
     expect admin.delete("/moderators/mia").status() == 204
-    expect mia.post("/rulings", warned_both).status() == 403
+    expect warn_both(mia).status() == 403
     expect mia.delete("/me").status() == 204
     scenarios.wait(1h)
 
@@ -775,9 +779,7 @@ test "a page leaves the queue when it's settled or ignored, and returns if it's 
         + `"next":null}`
 
     (ranked, milk) = (mia.get("/rankings").body, "Milk: open 2, score 2")
-    for status in [201, 200] {
-      expect is_ruling(mia.post("/rulings", warned_both), status, 1)
-    }
+    for status in [201, 200] { expect is_ruling(warn_both(mia), status, 1) }
 
     expect queued(mia) == [milk] and mia.get("/rankings").body == ranked
 
@@ -834,7 +836,7 @@ test "late revisions from before a settlement open no rounds" with scenarios {
     mia = new_moderator("mia")
     add_history("Salt", war_of(1))
     add_history("Salt", "ann:b bo:a ".repeat(3), first: 6)
-    expect is_conflict(rule(mia, "Salt", "ann bo", "settled", 5), "unknown_revision")
+    expect is_refused_as(rule(mia, "Salt", "ann bo", "settled", 5), "unknown_revision")
     expect is_ruling(rule(mia, "Salt", "ann bo", "settled", 9), 201, 1)
     expect queued(mia) == ["Salt: open 1, score 3"]
 
@@ -850,7 +852,7 @@ test "a ruling still applies when its dispute is dissolved and returns" with sce
     expect is_ruling(rule(mia, "Oats", "ann bo", "ignored"), 201, 1)
 
     add_history("Oats", "ann:a", first: 45)
-    expect is_conflict(rule(mia, "Oats", "ann bo", "reopened"), "no_dispute")
+    expect is_refused_as(rule(mia, "Oats", "ann bo", "reopened"), "no_dispute")
     expect is_ruling(rule(mia, "Oats", "ann bo", "ignored"), 200, 1)
     expect queued(mia).is_empty()
 
@@ -864,7 +866,7 @@ test "only a moderator can rule, or read the rulings or the queue" with scenario
   with_server(() => {
     add_history("Tea", war_of(4))
     for (client, status) in [(sign_up("pat"), 403), (the_feed(), 401), (anonymous(), 401)] {
-      expect client.post("/rulings", warned_both).status() == status
+      expect warn_both(client).status() == status
       for path in ["/rulings?page=Tea", "/queue"] { expect client.get(path).status() == status }
     }
 
@@ -908,7 +910,7 @@ test "a ruling that's posted twice at once is added once" with scenarios {
   with_server(() => {
     mia = new_moderator("mia")
     add_history("Tea", war_of(4))
-    replies = simulate(only: [], () => tasks.map_index(2, _ => mia.post("/rulings", warned_both)))
+    replies = simulate(only: [], () => tasks.map_index(2, _ => warn_both(mia)))
     for status in [200, 201] { expect replies.any(reply => is_ruling(reply, status, 1)) }
   })
 }
@@ -978,9 +980,9 @@ fn ModelPage.rule_once(edit self, moderator: TestClient, edit rng: random.Rng) {
   } else if history.is_empty() {
     expect reply.status() == 404
   } else if rounds == 0 {
-    expect is_conflict(reply, "no_dispute")
+    expect is_refused_as(reply, "no_dispute")
   } else if decision.verdict is :settled(through) and not @accepted.has(through) {
-    expect is_conflict(reply, "unknown_revision")
+    expect is_refused_as(reply, "unknown_revision")
   } else {
     @decisions.push(decision)
     expect is_ruling(reply, 201, @decisions.size)
@@ -1214,7 +1216,7 @@ test "an editor's list has the pages where they're a side, including those that 
     scenarios.kill()
     start(["DATA=old"])
     expect fights(admin, "hal") == ["Jam 7", "Figs 2"]
-    expect read_pages<RankedPage>(admin, "/rankings?limit=50").map(it => it.page)
+    expect read_pages<RankedPage>(admin, "/rankings?limit=2").map(it => it.page)
       == ["Jam", "Rice", "Tea", "Salt", "Figs", "Kale", "Milk", "Oats", "Plum"]
   })
 }
@@ -1282,14 +1284,21 @@ test "an editor's list goes on from a page that has left it, and refuses a bad c
   })
 }
 
-// The rankings are Jam, Rice, Tea, Salt, Figs, Kale, Milk, Oats and Plum.
-fn start_with_nine_pages() {
-  write_old_data(rulings_release_data)
-  start(["DATA=old"])
+// The rankings are Jam 7, Rice 6, Tea 5, Salt 4, then Figs, Kale, Milk and Oats with 2, and Plum 0.
+// The queue starts with Jam 7 and Tea 5, since only 2 of Rice's rounds are open, and 1 of Salt's.
+fn add_nine_pages(moderator: TestClient) {
   add_history("Jam", "cy:a" + " di:b hal:a".repeat(8))
+  add_history("Rice", "cy:a" + " ann:b bo:a di:c ed:a".repeat(3) + " fay:d gus:a".repeat(3))
+  add_history("Tea", war_of(6))
+  add_history("Salt", war_of(5))
   add_history("Figs", "cy:a" + " di:b hal:a".repeat(2) + " di:b")
   add_history("Kale", "cy:a" + " di:b ed:a".repeat(3))
+  for page in ["Milk", "Oats"] { add_history(page, war_of(3)) }
   add_history("Plum", "cy:a")
+
+  expect rule(moderator, "Rice", "", "settled", 13).status() == 201
+  expect rule(moderator, "Salt", "ann bo", "settled", 9).status() == 201
+  expect rule(moderator, "Oats", "ann bo", "ignored").status() == 201
 }
 
 fn refuses_field(reply: Reply, field: Str) -> Bool {
@@ -1298,8 +1307,8 @@ fn refuses_field(reply: Reply, field: Str) -> Bool {
 
 test "a misspelled filter is refused" with scenarios {
   with_server(() => {
-    start_with_nine_pages()
     (admin, reader) = (log_in("boss"), sign_up("reader"))
+    add_nine_pages(admin)
     misspelled = [
       ("/rankings?editors=ann", "editors", 400),
       ("/rankings?editor=ann&page=Tea", "page", 403),
@@ -1367,8 +1376,8 @@ fn titles(reply: Reply) -> List<Text> {
 
 test "a list refuses junk and another list's next, and its own outlasts a restart" with scenarios {
   with_server(() => {
-    start_with_nine_pages()
     admin = log_in("boss")
+    add_nine_pages(admin)
     lists = ["/rankings?limit=2", "/rankings?editor=di&limit=2", "/queue?limit=1"]
     nexts = lists.map(list => admin.get(list).text_at("next"))
     for at, list in lists {
@@ -1525,9 +1534,9 @@ test "nobody but a moderator can tell that there's a ruling" with scenarios {
     (mia, reader) = (new_moderator("mia"), sign_up("reader"))
     for page in ["Coffee", "Tea", "Water"] { add_history(page, war_of(4)) }
     outsiders = [anonymous(), reader, the_feed()]
-    _ = worlds.secretly(owner: mia, outsiders: outsiders, () => mia.post("/rulings", warned_both))
+    _ = worlds.secretly(owner: mia, outsiders: outsiders, () => warn_both(mia))
 
-    for outsider in outsiders { _ = outsider.post("/rulings", warned_both) }
+    for outsider in outsiders { _ = warn_both(outsider) }
     add_history("Tea", "bo:a", first: 10)
     expect post("Tea", 11, "bo", "a").status() == 201
     next = reader.get("/rankings?limit=2").text_at("next")
@@ -1566,8 +1575,7 @@ fn set_up_customer(name: Str) -> Customer {
     expect rule(moderator, name, "ann bo", verdict).status() == 201
   }
 
-  settlement = warned_both.replace("9", "40").replace("Tea", name)
-  expect moderator.post("/rulings", settlement).status() == 201
+  expect rule(moderator, name, "bo ann", "settled", 40, "Warned both").status() == 201
   for path in ["/disputes", "/revisions", "/rulings"] {
     expect moderator.get("{path}?page={name}").status() == 200
   }

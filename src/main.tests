@@ -1,5 +1,5 @@
 // These tests run the real server on a simulated network, disk and clock.
-import json { Json }
+import json
 import random
 import tasks
 import server/access_test { Customer }
@@ -10,17 +10,22 @@ import server/two_worlds
 import ./evidence { DisputeReport, RevisionReport }
 import ./history { Revision }
 import ./model
-import ./queue { Queue, QueuedPage }
+import ./queue { QueuedPage }
 import ./rankings { RankedPage, Rankings }
 import ./samples { history_of, random_decision, random_history }
 import ./verdicts { Decision, Standing }
+import ./scenes/steps {
+  Role, add_history, add_nine_pages, fights, is_refused_as, is_ruling, log_in, long_war,
+  new_moderator, post, post_history, queued, read_pages, refuses_field, revision_json, role_of,
+  rule, send_password, short_war, sign_up, the_feed, titles, war_of, warn_both,
+}
 
-const feed_token = "the-feed-token-for-tests"
-const other_feed_token = "another-feed-token-for-tests"
+pub const feed_token = "the-feed-token-for-tests"
+pub const other_feed_token = "another-feed-token-for-tests"
 
-fn password_of(name: Str) -> Text { "{name} has a long password" }
+pub fn password_of(name: Str) -> Text { "{name} has a long password" }
 
-fn with_server(scene: fn()) {
+pub fn with_server(scene: fn()) {
   settings = [
     "FEED_TOKENS=wiki:{feed_token},mirror:{other_feed_token}",
     "ADMIN_NAME=boss",
@@ -29,68 +34,32 @@ fn with_server(scene: fn()) {
   scenarios.run(main, settings: settings, scene)
 }
 
-fn the_feed() -> TestClient {
-  as_user("feed").with_header("authorization", "Bearer {feed_token}")
+pub fn restart_with_admin(name: Str) {
+  scenarios.kill()
+  start(["ADMIN_NAME={name}", "ADMIN_PASSWORD={password_of(name)}"])
+}
+
+// Saves an account that only an earlier release could leave, and starts with no ADMIN_NAME.
+pub fn start_with_earlier_account(name: Str, role: Int) {
+  scenarios.kill()
+  scenarios.main_host().run_function(() => {
+    with saved_state.Store = database.open() {
+      password = members.hash_password(password_of(name), database)
+      database.change(rules.no_caller(), (_, tx) => {
+        added = members.add_account(edit tx, name, password, database)
+        members.set_role(edit tx, added.id, role, members.allowed_by_app(), database)
+      })
+
+      database.close()
+    }
+  })
+
+  start(["ADMIN_NAME="])
 }
 
 fn another_feed() -> TestClient {
   as_user("mirror").with_header("authorization", "Bearer {other_feed_token}")
 }
-
-fn revision_json(page: Str, sequence: Int, editor: Str, fingerprint: Str) -> Text {
-  json.object()
-    .put("page", page)
-    .put("sequence", sequence)
-    .put("editor", editor)
-    .put("fingerprint", fingerprint)
-    .finish()
-}
-
-fn post(page: Str, sequence: Int, editor: Str, fingerprint: Str) -> Reply {
-  the_feed().post("/revisions", revision_json(page, sequence, editor, fingerprint))
-}
-
-// Posts numbered revisions in one request.
-fn post_history(page: Str, sequences: [Int], words: Str) -> Reply {
-  var entries = List<Text>()
-  for at, revision in history_of(words) {
-    entries.push(
-      json.object()
-        .put("sequence", sequences[at])
-        .put("editor", revision.editor)
-        .put("fingerprint", revision.fingerprint)
-        .finish()
-    )
-  }
-
-  the_feed()
-    .post("/histories", "\{\"page\":{json.quote(page)},\"revisions\":[{entries.join(",")}]}")
-}
-
-// Posts a history that has to be accepted. Its revisions are numbered `step` apart, from `first`.
-fn add_history(page: Str, words: Str, first: Int = 1, step: Int = 1) {
-  sequences = List.filled_by(words.words().count(), at => first + at * step)
-  expect post_history(page, sequences, words).status() == 201
-}
-
-// `path` is /join or /login.
-fn send_password(path: Str, name: Str) -> Reply {
-  anonymous()
-    .post(path, json.object().put("name", name).put("password", password_of(name)).finish())
-}
-
-fn sign_up(name: Str) -> TestClient { as_user(name).with_login(send_password("/join", name)) }
-
-fn log_in(name: Str) -> TestClient { as_user(name).with_login(send_password("/login", name)) }
-
-fn new_moderator(name: Str) -> TestClient {
-  member = sign_up(name)
-  expect log_in("boss").put("/moderators/{name}", "").status() == 204
-  member
-}
-
-const short_war = "cy:a ann:b bo:a ann:b bo:a ann:b"
-const long_war = "cy:a ann:b bo:a ann:b bo:a ann:b bo:a ann:b"
 
 test "a repeat adds nothing, and a contradiction is refused, even after a power loss"
     with scenarios {
@@ -290,11 +259,6 @@ test "if the admin leaves, their name gives no rights, and a new name adds anoth
   })
 }
 
-fn restart_with_admin(name: Str) {
-  scenarios.kill()
-  start(["ADMIN_NAME={name}", "ADMIN_PASSWORD={password_of(name)}"])
-}
-
 test "a replaced admin is an ordinary member, until the new one appoints them" with scenarios {
   with_server(() => {
     (boss, pat) = (log_in("boss"), new_moderator("pat.smith"))
@@ -325,36 +289,6 @@ test "a replaced admin is an ordinary member, until the new one appoints them" w
     expect boss.get("/queue").status() == 200
     expect boss.put("/moderators/@pat", "").status() == 403
   })
-}
-
-// Saves an account that only an earlier release could leave, and starts with no ADMIN_NAME.
-fn start_with_earlier_account(name: Str, role: Int) {
-  scenarios.kill()
-  scenarios.main_host().run_function(() => {
-    with saved_state.Store = database.open() {
-      password = members.hash_password(password_of(name), database)
-      database.change(rules.no_caller(), (_, tx) => {
-        added = members.add_account(edit tx, name, password, database)
-        members.set_role(edit tx, added.id, role, members.allowed_by_app(), database)
-      })
-
-      database.close()
-    }
-  })
-
-  start(["ADMIN_NAME="])
-}
-
-type Role = reader | moderator | admin
-
-// An admin is the only one who's told that there's nobody of that name.
-fn role_of(session: TestClient) -> Role {
-  match (session.get("/queue").status(), session.delete("/moderators/nobody").status()) {
-    (403, 403) => :reader
-    (200, 403) => :moderator
-    (200, 404) => :admin
-    else => panic("no role has that access")
-  }
 }
 
 data ModelMember { role: Role, session: TestClient }
@@ -605,40 +539,6 @@ test "whatever fails, a history is saved with its score or not at all" with scen
   })
 }
 
-fn war_of(turns: Int) -> Text { "cy:a" + " ann:b bo:a".repeat(turns) }
-
-// `editors` is words, and "" leaves them out.
-fn rule(
-  moderator: TestClient,
-  page: Str,
-  editors: Str,
-  verdict: Str,
-  through: Int? = none,
-  note: Str? = none,
-) -> Reply {
-  var body = json.object().put("page", page).put("verdict", verdict)
-  if not editors.is_empty() {
-    body = body.put("editors", editors.words().map(word => "{word}"))
-  }
-
-  if through is some(sequence) { body = body.put("through", sequence) }
-  if note is some(text) { body = body.put("note", text) }
-  moderator.post("/rulings", body.finish())
-}
-
-fn is_ruling(reply: Reply, status: Int, number: Int) -> Bool {
-  reply.status() == status and reply.body == json.object().put("number", number).finish()
-}
-
-fn is_refused_as(reply: Reply, code: Str) -> Bool {
-  reply.status() == 409 and reply.text_at("error") == code
-}
-
-// This settles a `war_of(4)` on Tea through its last revision.
-fn warn_both(moderator: TestClient) -> Reply {
-  rule(moderator, "Tea", "bo ann", "settled", 9, "Warned both")
-}
-
 test "a ruling is a repeat only of the page's latest, with the same note and account"
     with scenarios {
   with_server(() => {
@@ -761,11 +661,6 @@ test "a dispute shows its open rounds and its ruling, and keeps its place" with 
     expect standings(mia, "Rice")
       == ["ann bo: rounds 3, open 0, ruling 1", "di ed: rounds 2, open 2, ruling null"]
   })
-}
-
-fn queued(moderator: TestClient) -> List<Text> {
-  read_pages<QueuedPage>(moderator, "/queue?limit=1")
-    .map(it => "{it.page}: open {it.open}, score {it.score}")
 }
 
 test "a page leaves the queue when it's settled or ignored, and returns if it's resumed or reopened"
@@ -913,16 +808,6 @@ test "a ruling that's posted twice at once is added once" with scenarios {
     replies = simulate(only: [], () => tasks.map_index(2, _ => warn_both(mia)))
     for status in [200, 201] { expect replies.any(reply => is_ruling(reply, status, 1)) }
   })
-}
-
-// Follows `next` to the end of a list of pages. `path` has to have a query.
-fn read_pages<T: Json + Owned>(client: TestClient, path: Str) -> List<T> {
-  var pages = List<T>(), from = ""
-  loop {
-    reply = client.get("{path}&from={from}")
-    pages.append(json.decode<List<T>>(reply.json_at("pages")))
-    from = json.decode<Text?>(reply.json_at("next")) else return pages
-  }
 }
 
 fn read_revisions(moderator: TestClient, page: Str, limit: Int) -> List<RevisionReport> {
@@ -1168,11 +1053,6 @@ test "data from the release that brought rulings keeps its queue, even if a star
   })
 }
 
-fn fights(moderator: TestClient, editor: Str) -> List<Text> {
-  read_pages<RankedPage>(moderator, "/rankings?editor={editor.percent_encode()}")
-    .map(it => "{it.page} {it.score}")
-}
-
 const no_pages = `{"pages":[],"next":null}`
 
 test "an editor's list has the pages where they're a side, including those that were already stored"
@@ -1284,27 +1164,6 @@ test "an editor's list goes on from a page that has left it, and refuses a bad c
   })
 }
 
-// The rankings are Jam 7, Rice 6, Tea 5, Salt 4, then Figs, Kale, Milk and Oats with 2, and Plum 0.
-// The queue starts with Jam 7 and Tea 5, since only 2 of Rice's rounds are open, and 1 of Salt's.
-fn add_nine_pages(moderator: TestClient) {
-  add_history("Jam", "cy:a" + " di:b hal:a".repeat(8))
-  add_history("Rice", "cy:a" + " ann:b bo:a di:c ed:a".repeat(3) + " fay:d gus:a".repeat(3))
-  add_history("Tea", war_of(6))
-  add_history("Salt", war_of(5))
-  add_history("Figs", "cy:a" + " di:b hal:a".repeat(2) + " di:b")
-  add_history("Kale", "cy:a" + " di:b ed:a".repeat(3))
-  for page in ["Milk", "Oats"] { add_history(page, war_of(3)) }
-  add_history("Plum", "cy:a")
-
-  expect rule(moderator, "Rice", "", "settled", 13).status() == 201
-  expect rule(moderator, "Salt", "ann bo", "settled", 9).status() == 201
-  expect rule(moderator, "Oats", "ann bo", "ignored").status() == 201
-}
-
-fn refuses_field(reply: Reply, field: Str) -> Bool {
-  reply.status() == 400 and reply.text_at("field") == field
-}
-
 test "a misspelled filter is refused" with scenarios {
   with_server(() => {
     (admin, reader) = (log_in("boss"), sign_up("reader"))
@@ -1368,10 +1227,6 @@ test "every list refuses every field that it doesn't take" (seed: u64) with scen
       }
     }
   })
-}
-
-fn titles(reply: Reply) -> List<Text> {
-  List.filled_by(reply.int_at("pages.size"), i => reply.text_at("pages.{i}.page"))
 }
 
 test "a list refuses junk and another list's next, and its own outlasts a restart" with scenarios {

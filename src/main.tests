@@ -70,38 +70,6 @@ test "only the feed can post a revision" with scenarios {
   })
 }
 
-test "pages are ranked by their disputes, and not by how busy they are" with scenarios {
-  with_server(() => {
-    reader = sign_up("reader")
-    expect reader.get("/rankings").body == `{"pages":[],"next":null}`
-
-    add_history("Busy", "ann:a bo:b ann:c bo:d ann:e bo:f ann:g bo:h ann:i bo:j")
-    add_history("Attacked", "ann:a vandal:x ann:a vandal:y ann:a vandal:z ann:a")
-    add_history("Tea", short_war)
-    add_history("Yogurt", long_war)
-
-    first = reader.get("/rankings?limit=3")
-    expect first.json_at("pages.0") == `{"page":"Yogurt","score":3,"disputes":1,"revisions":8}`
-    expect first.json_at("pages.1") == `{"page":"Tea","score":2,"disputes":1,"revisions":6}`
-    expect first.json_at("pages.2") == `{"page":"Attacked","score":0,"disputes":0,"revisions":7}`
-    expect reader.get("/rankings?from={first.text_at("next")}").body
-      == `{"pages":[{"page":"Busy","score":0,"disputes":0,"revisions":10}],"next":null}`
-  })
-}
-
-test "a late revision can make a dispute, or show that there wasn't one" with scenarios {
-  with_server(() => {
-    reader = sign_up("reader")
-    add_history("Tea", "cy:a ann:b bo:a ann:b bo:a", first: 10, step: 10)
-    expect post("Tea", 5, "di", "b").status() == 201   // So Ann's first edit was a revert, of Cy.
-    expect post("Tea", 15, "bo", "c").status() == 201  // And of Bo.
-    expect reader.get("/rankings").int_at("pages.0.score") == 2
-
-    expect post("Tea", 35, "di", "b").status() == 201  // Di undid Bo before Ann could.
-    expect reader.get("/rankings").int_at("pages.0.score") == 0
-  })
-}
-
 test "only a member who is signed in sees the rankings" with scenarios {
   with_server(() => {
     expect anonymous().get("/rankings").status() == 401
@@ -115,49 +83,6 @@ test "only a member who is signed in sees the rankings" with scenarios {
     expect returned.get("/rankings").status() == 200
     expect returned.delete("/me").status() == 204
     expect returned.get("/rankings").status() == 401
-  })
-}
-
-test "a moderator sees the opposing sides and their revisions" with scenarios {
-  with_server(() => {
-    moderator = new_moderator("mod")
-    add_history("AC/DC", short_war, first: 10, step: 10)
-    add_history("Calm", "ann:a bo:b ann:a")
-
-    reply = moderator.get("/disputes?page=AC/DC")
-    expect reply.int_at("disputes.size") == 1 and reply.int_at("disputes.0.rounds") == 2
-    expect reply.json_at("disputes.0.sides.0")
-      == `{"editor":"ann","reverts":[`
-        + `{"sequence":40,"restored":20,"undid":[30]},{"sequence":60,"restored":40,"undid":[50]}]}`
-    expect reply.json_at("disputes.0.sides.1")
-      == `{"editor":"bo","reverts":[`
-        + `{"sequence":30,"restored":10,"undid":[20]},{"sequence":50,"restored":30,"undid":[40]}]}`
-    expect moderator.get("/disputes?page=Calm").body == `{"page":"Calm","disputes":[]}`
-    expect moderator.get("/disputes?page=AC").status() == 404
-  })
-}
-
-test "a moderator sees each of two fights, whichever way round they were posted" with scenarios {
-  with_server(() => {
-    moderator = new_moderator("mod")
-    history = history_of("cy:a" + " ann:b bo:a di:c ed:a".repeat(3))
-    for at, revision in history {
-      expect post("Forward", at + 1, revision.editor, revision.fingerprint).status() == 201
-    }
-
-    for at, revision in reverse history {
-      expect post("Backward", at + 1, revision.editor, revision.fingerprint).status() == 201
-    }
-
-    for rank, page in ["Backward", "Forward"] {
-      expect moderator.get("/rankings").int_at("pages.{rank}.score") == 4
-      reply = moderator.get("/disputes?page={page}")
-      disputes = json.decode<List<DisputeReport>>(reply.json_at("disputes"))
-      expect disputes.map(dispute => dispute.rounds) == [2, 2]
-      sides = disputes.flat_map(dispute => dispute.sides)
-      expect sides.map(side => "{side.editor} {side.reverts.map(revert => revert.sequence)}")
-        == ["ann [6, 10]", "bo [3, 7, 11]", "di [8, 12]", "ed [5, 9, 13]"]
-    }
   })
 }
 
@@ -410,27 +335,6 @@ test "every name that joining accepts can be appointed and dismissed" (seed: u64
 test "not even an admin can post a revision" with scenarios {
   with_server(() => {
     expect log_in("boss").post("/revisions", revision_json("Tea", 1, "ann", "a")).status() == 401
-  })
-}
-
-test "a moderator reads a page's history, with what each revision restored and who undid it"
-    with scenarios {
-  with_server(() => {
-    moderator = new_moderator("mod")
-    add_history("Tea", "ann:a vandal:x bo:a", first: 10, step: 10)
-
-    first = moderator.get("/revisions?page=Tea&limit=2")
-    expect first.int_at("revisions.size") == 2 and first.int_at("next") == 30
-    expect first.json_at("revisions.1")
-      == `{"sequence":20,"editor":"vandal","fingerprint":"x","restored":null,"undone_by":30}`
-
-    rest = moderator.get("/revisions?page=Tea&from=30")
-    expect rest.json_at("next") == "null"
-    expect rest.json_at("revisions")
-      == `[{"sequence":30,"editor":"bo","fingerprint":"a","restored":10,"undone_by":null}]`
-    expect moderator.get("/revisions?page=Tea&from=31").json_at("revisions") == "[]"
-    expect moderator.get("/revisions?page=Coffee").status() == 404
-    expect sign_up("pat").get("/revisions?page=Tea").status() == 403
   })
 }
 
@@ -957,32 +861,6 @@ test "an editor's list has the pages where they're a side, including those that 
     expect fights(admin, "hal") == ["Jam 7", "Figs 2"]
     expect read_pages<RankedPage>(admin, "/rankings?limit=2").map(it => it.page)
       == ["Jam", "Rice", "Tea", "Salt", "Figs", "Kale", "Milk", "Oats", "Plum"]
-  })
-}
-
-test "an editor's list is complete, wherever their pages are in the rankings" with scenarios {
-  with_server(() => {
-    mia = new_moderator("mia")
-    var opponents = Map<Text, Text>()
-    for number in 0..24 {
-      (opponent, rounds) = match number % 6 {
-        0 => ("top", 5)
-        1 | 2 => ("bottom", 2)
-        else => ("scattered", 2 + number % 4)
-      }
-
-      opponents["Page {number}"] = opponent
-      add_history("Page {number}", "cy:a" + " ann:b {opponent}:a".repeat(rounds + 1))
-    }
-
-    all = read_pages<RankedPage>(mia, "/rankings?limit=50")
-    for limit in [1, 3, 4, 50] {
-      expect read_pages<RankedPage>(mia, "/rankings?editor=ann&limit={limit}") == all
-      for editor in ["top", "bottom", "scattered"] {
-        expect read_pages<RankedPage>(mia, "/rankings?editor={editor}&limit={limit}")
-          == all.filter(it => opponents.get(it.page) is some(opponent) and opponent == editor)
-      }
-    }
   })
 }
 

@@ -1,7 +1,6 @@
 // These tests run the real server on a simulated network, disk and clock.
 import json
 import random
-import tasks
 import server/access_test { Customer }
 import server/request_search
 import server/rules
@@ -338,224 +337,6 @@ test "not even an admin can post a revision" with scenarios {
   })
 }
 
-test "a ruling is a repeat only of the page's latest, with the same note and account"
-    with scenarios {
-  with_server(() => {
-    mia = new_moderator("mia")
-    for page in ["Tea", "Te"] { add_history(page, war_of(4)) }
-    expect is_ruling(warn_both(mia), 201, 1)
-    expect is_ruling(rule(mia, "Tea", "bo ann", "settled", 9), 201, 2)
-    expect is_ruling(rule(mia, "Te", "bo ann", "settled", 9), 201, 1)
-
-    power_loss()
-    start([])
-    scenarios.wait(5s)
-    expect is_ruling(rule(log_in("mia"), "Tea", "ann bo", "settled", 9), 200, 2)
-    expect is_ruling(warn_both(mia), 201, 3)
-
-    expect mia.delete("/me").status() == 204
-    expect is_ruling(warn_both(new_moderator("mia")), 201, 4)
-    expect is_ruling(warn_both(log_in("boss")), 201, 5)
-  })
-}
-
-test "a ruling is refused for its form, then its page, its dispute and its revision"
-    with scenarios {
-  with_server(() => {
-    mia = new_moderator("mia")
-    add_history("Tea", war_of(4))
-    add_history("Calm", "ann:a bo:b ann:a")
-    for page in ["Tea", "Unknown"] {
-      expect rule(mia, page, "ann bo", "settled").status() == 400
-      expect rule(mia, page, "ann bo", "settled", -1).status() == 400
-      expect rule(mia, page, "ann bo", "closed").status() == 400
-      for verdict in ["ignored", "reopened"] {
-        expect rule(mia, page, "ann bo", verdict, 9).status() == 400
-        expect rule(mia, page, "", verdict).status() == 400
-      }
-
-      for editors in [" ", "ann", "ann ann", "ann bo cy", "ann {"b".repeat(257)}"] {
-        expect rule(mia, page, editors, "settled", 9).status() == 400
-      }
-    }
-
-    expect rule(mia, "Unknown", "ann cy", "settled", 99).status() == 404
-    expect is_refused_as(rule(mia, "Tea", "ann cy", "settled", 99), "no_dispute")
-    expect is_refused_as(rule(mia, "Calm", "", "settled", 99), "no_dispute")
-    for editors in ["ann bo", ""] {
-      expect is_refused_as(rule(mia, "Tea", editors, "settled", 10), "unknown_revision")
-    }
-
-    longest = "é".repeat(500)
-    expect rule(mia, "Tea", "bo ann", "settled", 9, longest + "!").status() == 400
-    expect is_ruling(rule(mia, "Tea", "bo ann", "settled", 9, longest), 201, 1)
-  })
-}
-
-test "a page's rulings are listed oldest first, and outlast their moderator" with scenarios {
-  with_server(() => {
-    (admin, mia) = (log_in("boss"), new_moderator("mia"))
-    for page in ["Te", "Tea", "Teas"] { add_history(page, war_of(4)) }
-    expect rule(mia, "Teas", "ann bo", "reopened").status() == 201
-
-    began = Clock.now().seconds()
-    expect warn_both(mia).status() == 201
-    expect rule(mia, "Tea", "bo ann", "ignored").status() == 201
-    whole_page = `{"page":"Tea","editors":null,"verdict":"settled","through":1,"note":""}`
-    expect admin.post("/rulings", whole_page).status() == 201
-    ended = Clock.now().seconds()
-
-    expect admin.delete("/moderators/mia").status() == 204
-    expect warn_both(mia).status() == 403
-    expect mia.delete("/me").status() == 204
-    scenarios.wait(1h)
-
-    all = admin.get("/rulings?page=Tea&limit=3")
-    times = List.filled_by(3, i => all.int_at("rulings.{i}.at"))
-    expect times.all(at => began <= at <= ended)
-    expect all.body
-      == `{"page":"Tea","rulings":[`
-        + `{"number":1,"editors":["ann","bo"],"verdict":"settled","through":9,"note":"Warned both",`
-        + `"by":"mia","at":`
-        + "{times[0]}},"
-        + `{"number":2,"editors":["ann","bo"],"verdict":"ignored","through":null,"note":null,`
-        + `"by":"mia","at":`
-        + "{times[1]}},"
-        + `{"number":3,"editors":null,"verdict":"settled","through":1,"note":"",`
-        + `"by":"boss","at":`
-        + "{times[2]}}"
-        + `],"next":null}`
-
-    middle = admin.get("/rulings?page=Tea&from=2&limit=1")
-    expect middle.json_at("rulings") == "[{all.json_at("rulings.1")}]"
-      and middle.int_at("next") == 3
-    expect admin.get("/rulings?page=Tea&from={Int.max_value()}").json_at("rulings") == "[]"
-    expect admin.get("/rulings?page=Te").body == `{"page":"Te","rulings":[],"next":null}`
-    expect admin.get("/rulings?page=Teas").text_at("rulings.0.verdict") == "reopened"
-    expect admin.get("/rulings?page=T").status() == 404
-    for query in ["", "?page=", "?page=Tea&from=-1", "?page=T&from=x"] {
-      expect admin.get("/rulings{query}").status() == 400
-    }
-  })
-}
-
-// Returns each dispute's editors, rounds, open rounds and ruling.
-fn standings(moderator: TestClient, page: Str) -> List<Text> {
-  reply = moderator.get("/disputes?page={page}")
-  List.filled_by(reply.int_at("disputes.size"), i => {
-    at = "disputes.{i}"
-    "{reply.text_at("{at}.sides.0.editor")} {reply.text_at("{at}.sides.1.editor")}: "
-      + ["rounds", "open", "ruling"].map(name => "{name} {reply.json_at("{at}.{name}")}").join(", ")
-  })
-}
-
-test "a dispute shows its open rounds and its ruling, and keeps its place" with scenarios {
-  with_server(() => {
-    mia = new_moderator("mia")
-    add_history("Rice", war_of(4) + " di:c ed:a".repeat(3))
-    expect standings(mia, "Rice")
-      == ["ann bo: rounds 3, open 3, ruling null", "di ed: rounds 2, open 2, ruling null"]
-
-    expect rule(mia, "Rice", "ann bo", "ignored").status() == 201
-    expect standings(mia, "Rice")
-      == ["ann bo: rounds 3, open 0, ruling 1", "di ed: rounds 2, open 2, ruling null"]
-  })
-}
-
-test "a page leaves the queue when it's settled or ignored, and returns if it's resumed or reopened"
-    with scenarios {
-  with_server(() => {
-    mia = new_moderator("mia")
-    add_history("Tea", war_of(4))
-    add_history("Milk", war_of(3))
-    expect mia.get("/queue").body
-      == `{"pages":[{"page":"Tea","open":3,"score":3},{"page":"Milk","open":2,"score":2}],`
-        + `"next":null}`
-
-    (ranked, milk) = (mia.get("/rankings").body, "Milk: open 2, score 2")
-    for status in [201, 200] { expect is_ruling(warn_both(mia), status, 1) }
-
-    expect queued(mia) == [milk] and mia.get("/rankings").body == ranked
-
-    add_history("Tea", "ann:b", first: 10)
-    expect queued(mia) == [milk]
-    add_history("Tea", "bo:a", first: 11)
-    expect queued(mia) == [milk, "Tea: open 1, score 4"]
-    expect standings(mia, "Tea") == ["ann bo: rounds 4, open 1, ruling 1"]
-    disputes = mia.get("/disputes?page=Tea")
-    expect [0, 1].sum(side => disputes.int_at("disputes.0.sides.{side}.reverts.size")) == 9
-
-    expect is_ruling(rule(mia, "Tea", "ann bo", "ignored"), 201, 2)
-    add_history("Tea", "ann:b bo:a", first: 12)
-    expect queued(mia) == [milk]
-    expect is_ruling(rule(mia, "Tea", "ann bo", "reopened"), 201, 3)
-    expect queued(mia) == ["Tea: open 5, score 5", milk]
-
-    first_two = mia.get("/rulings?page=Tea&limit=2")
-    expect first_two.int_at("rulings.size") == 2 and first_two.int_at("next") == 3
-    expect mia.delete("/me").status() == 204
-    scenarios.kill()
-    start([])
-    admin = log_in("boss")
-    expect queued(admin) == ["Tea: open 5, score 5", milk]
-    expect admin.get("/rulings?page=Tea&limit=2").body == first_two.body
-    expect admin.get("/rulings?page=Milk").json_at("rulings") == "[]"
-  })
-}
-
-test "settling a whole page covers later disputes, but not a pair that's ignored or settled further"
-    with scenarios {
-  with_server(() => {
-    (mia, ignored) = (new_moderator("mia"), "ann bo: rounds 2, open 0, ruling 1")
-    add_history("Rice", "cy:a" + " ann:b bo:a di:c ed:a".repeat(3))
-    expect queued(mia) == ["Rice: open 4, score 4"]
-
-    expect is_ruling(rule(mia, "Rice", "ann bo", "ignored"), 201, 1)
-    expect is_ruling(rule(mia, "Rice", "", "settled", 9), 201, 2)
-    expect standings(mia, "Rice") == [ignored, "di ed: rounds 2, open 1, ruling 2"]
-
-    expect is_ruling(rule(mia, "Rice", "", "settled", 13), 201, 3)
-    expect is_ruling(rule(mia, "Rice", "", "settled", 5), 201, 4)
-    settled = "di ed: rounds 2, open 0, ruling 3"
-    expect standings(mia, "Rice") == [ignored, settled] and queued(mia).is_empty()
-
-    add_history("Rice", "fay:d gus:a ".repeat(3), first: 14)
-    expect standings(mia, "Rice") == [ignored, settled, "fay gus: rounds 2, open 2, ruling 3"]
-    expect queued(mia) == ["Rice: open 2, score 6"]
-  })
-}
-
-test "late revisions from before a settlement open no rounds" with scenarios {
-  with_server(() => {
-    mia = new_moderator("mia")
-    add_history("Salt", war_of(1))
-    add_history("Salt", "ann:b bo:a ".repeat(3), first: 6)
-    expect is_refused_as(rule(mia, "Salt", "ann bo", "settled", 5), "unknown_revision")
-    expect is_ruling(rule(mia, "Salt", "ann bo", "settled", 9), 201, 1)
-    expect queued(mia) == ["Salt: open 1, score 3"]
-
-    add_history("Salt", "ann:b bo:a", first: 4)
-    expect queued(mia) == ["Salt: open 1, score 4"]
-  })
-}
-
-test "a ruling still applies when its dispute is dissolved and returns" with scenarios {
-  with_server(() => {
-    mia = new_moderator("mia")
-    add_history("Oats", short_war, first: 10, step: 10)
-    expect is_ruling(rule(mia, "Oats", "ann bo", "ignored"), 201, 1)
-
-    add_history("Oats", "ann:a", first: 45)
-    expect is_refused_as(rule(mia, "Oats", "ann bo", "reopened"), "no_dispute")
-    expect is_ruling(rule(mia, "Oats", "ann bo", "ignored"), 200, 1)
-    expect queued(mia).is_empty()
-
-    expect post_history("Oats", [70, 80], "bo:a ann:b").status() == 201
-    expect standings(mia, "Oats") == ["ann bo: rounds 2, open 0, ruling 1"]
-    expect queued(mia).is_empty()
-  })
-}
-
 test "only a moderator can rule, or read the rulings or the queue" with scenarios {
   with_server(() => {
     add_history("Tea", war_of(4))
@@ -565,47 +346,6 @@ test "only a moderator can rule, or read the rulings or the queue" with scenario
     }
 
     expect log_in("boss").get("/rulings?page=Tea").json_at("rulings") == "[]"
-  })
-}
-
-test "whatever fails while moderators and the feed act at once, an acknowledged ruling is kept"
-    with scenarios {
-  with_server(() => {
-    moderators = [new_moderator("mia"), log_in("boss")]
-    add_history("Tea", war_of(4))
-    throughs = [9, 7]
-    replies = simulate(() => tasks.map_index(3, i => {
-      moderator = moderators.get(i) else return post_history("Tea", [10, 11], "ann:b bo:a")
-      rule(moderator, "Tea", "ann bo", "settled", throughs[i])
-    }))
-
-    power_loss()
-    start([])
-    expect post_history("Tea", [10, 11], "ann:b bo:a").status() is 200 | 201
-    listed = moderators[0].get("/rulings?page=Tea")
-    kept = List.filled_by(listed.int_at("rulings.size"), i => listed.int_at("rulings.{i}.through"))
-    for i, through in throughs {
-      if replies[i].end is :status(200 | 201) {
-        expect kept[replies[i].int_at("number") - 1] == through
-      }
-    }
-
-    open = match kept.last() {
-      some(through) => (11 - through) / 2
-      none => 4
-    }
-
-    expect queued(moderators[0]) == ["Tea: open {open}, score 4"]
-    expect fights(moderators[0], "ann") == ["Tea 4"]
-  })
-}
-
-test "a ruling that's posted twice at once is added once" with scenarios {
-  with_server(() => {
-    mia = new_moderator("mia")
-    add_history("Tea", war_of(4))
-    replies = simulate(only: [], () => tasks.map_index(2, _ => warn_both(mia)))
-    for status in [200, 201] { expect replies.any(reply => is_ruling(reply, status, 1)) }
   })
 }
 

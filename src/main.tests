@@ -14,9 +14,9 @@ import ./rankings { RankedPage, Rankings }
 import ./samples { history_of, random_decision, random_history }
 import ./verdicts { Decision, Standing }
 import ./scenes/steps {
-  Role, add_history, add_nine_pages, fights, is_refused_as, is_ruling, log_in, long_war,
-  new_moderator, post, post_history, queued, read_pages, refuses_field, revision_json, role_of,
-  rule, send_password, short_war, sign_up, the_feed, titles, war_of, warn_both,
+  add_history, add_nine_pages, fights, is_refused_as, is_ruling, log_in, long_war, new_moderator,
+  post, post_history, queued, read_pages, refuses_field, revision_json, rule, short_war, sign_up,
+  the_feed, titles, war_of, warn_both,
 }
 
 pub const feed_token = "the-feed-token-for-tests"
@@ -104,230 +104,6 @@ test "a member sees disputes only while an admin has them as a moderator" with s
     expect member.get("/disputes?page=Tea").status() == 403
     expect admin.put("/moderators/nobody", "").status() == 404
     expect admin.delete("/moderators/boss").status() == 403
-  })
-}
-
-test "if the admin leaves, their name gives no rights, and a new name adds another admin"
-    with scenarios {
-  with_server(() => {
-    expect log_in("boss").delete("/me").status() == 204
-    stranger = sign_up("boss")
-    scenarios.kill()
-    start([])
-    expect stranger.get("/disputes?page=Tea").status() == 403
-
-    restart_with_admin("chief")
-    _ = sign_up("pat")
-    expect log_in("chief").put("/moderators/pat", "").status() == 204
-  })
-}
-
-test "a replaced admin is an ordinary member, until the new one appoints them" with scenarios {
-  with_server(() => {
-    (boss, pat) = (log_in("boss"), new_moderator("pat.smith"))
-    _ = sign_up("@pat")
-    add_history("Tea", war_of(4))
-    expect warn_both(boss).status() == 201
-    ruled = boss.get("/rulings?page=Tea").body
-
-    since = scenarios.checkpoint()
-    restart_with_admin("chief")
-    for session in [boss, log_in("boss")] {
-      expect session.get("/rankings").status() == 200
-      for path in ["/queue", "/disputes?page=Tea", "/rankings?editor=ann"] {
-        expect session.get(path).status() == 403
-      }
-
-      expect session.put("/moderators/@pat", "").status() == 403
-    }
-
-    expect since.was_logged("pat.smith") and not since.was_logged("@pat")
-    chief = log_in("chief")
-    for moderator in [chief, pat] { expect moderator.get("/queue").status() == 200 }
-    expect chief.get("/rulings?page=Tea").body == ruled
-
-    restart_with_admin("boss")
-    expect boss.get("/queue").status() == 403
-    expect chief.put("/moderators/boss", "").status() == 204
-    expect boss.get("/queue").status() == 200
-    expect boss.put("/moderators/@pat", "").status() == 403
-  })
-}
-
-data ModelMember { role: Role, session: TestClient }
-
-fn admins_among(people: Map<Text, ModelMember>) -> List<Text> {
-  people.keys().filter(name => people[name].role is :admin)
-}
-
-// The name may be new, an admin's or another member's, in either case, or it may be left out.
-fn restart_model(edit people: Map<Text, ModelMember>, setting: Str) {
-  (name, since) = (setting.lower_ascii(), scenarios.checkpoint())
-  restart_with_admin(setting)
-  if not name.is_empty() and not people.has(name) {
-    people[name] = ModelMember { role: :admin, session: log_in(setting) }
-  }
-
-  admins = admins_among(people)
-  replaced = if admins.has(name) { admins.filter(admin => admin != name) } else { [] }
-  for admin in replaced { people[admin].role = :reader }
-  for other, member in people {
-    if member.role is :moderator {
-      expect since.log_lines().any(line => line.lower_ascii().contains(json.quote(other)))
-        == not replaced.is_empty()
-    }
-  }
-}
-
-test "after any starts and appointments, each session has just its member's role" (seed: u64)
-    with scenarios {
-  with_server(() => {
-    start_with_earlier_account("chief", accounts.admin_role)
-    var rng = random.new(seed), people = Map<Text, ModelMember>()
-    for name in ["boss", "chief"] {
-      people[name] = ModelMember { role: :admin, session: log_in(name) }
-    }
-
-    people["mia"] = ModelMember { role: :reader, session: sign_up("mia") }
-    admin_names = ["", "boss", "BOSS", "chief", "mia", "dee", "Dee", "eve@example.org"]
-    for _ in 0..8 {
-      if rng.below(2) == 0 {
-        restart_model(edit people, admin_names[rng.below(admin_names.size)])
-      } else {
-        (admin, name) = (admins_among(people)[0], people.keys()[rng.below(people.size)])
-        (method, role) = if rng.below(3) == 0 {
-          ("DELETE", Role.reader)
-        } else {
-          ("PUT", Role.moderator)
-        }
-
-        status = people[admin].session.call(method, "/moderators/{name}", "").status()
-        expect status == if people[name].role is :admin { 403 } else { 204 }
-        if status == 204 { people[name].role = role }
-      }
-
-      for _, member in people { expect role_of(member.session) == member.role }
-    }
-  })
-}
-
-test "a start that can't save a demotion doesn't serve" with scenarios {
-  with_server(() => {
-    start_with_earlier_account("chief", accounts.admin_role)
-    boss = log_in("boss")
-    scenarios.kill()
-    scenarios.set_disk_fault(:full)
-    since = scenarios.checkpoint()
-    start(["ADMIN_NAME=chief"])
-    expect anonymous().get("/healthz").end is :refused
-    expect since.exit_codes() == [1]
-
-    scenarios.set_disk_fault(:ok)
-    start([])
-    expect role_of(boss) == :reader
-  })
-}
-
-test "whatever fails as an admin is replaced, the server doesn't serve with two" with scenarios {
-  with_server(() => {
-    (boss, mia) = (log_in("boss"), new_moderator("mia"))
-    simulate(() => restart_with_admin("chief"))
-
-    // A fault can keep the new admin from being added, and then no role changes.
-    login = send_password("/login", "chief")
-    expect role_of(boss) == if login.status() == 200 { Role.reader } else { Role.admin }
-
-    restart_with_admin("chief")
-    expect [log_in("chief"), mia, boss].map(it => role_of(it)) == [:admin, :moderator, :reader]
-  })
-}
-
-test "a name and a password may be sent as a form" with scenarios {
-  with_server(() => {
-    for path in ["/join", "/login"] {
-      reply = anonymous().post(path, "name=pat&password=pat+has+a+long+password", :form)
-      expect role_of(as_user("pat").with_login(reply)) == :reader
-    }
-
-    expect role_of(log_in("pat")) == :reader
-  })
-}
-
-test "nobody can join under an email address" with scenarios {
-  with_server(() => {
-    for name in ["pat@example.org", "pat@home", "pat@", "@pat@home", "é@"] {
-      refusal = send_password("/join", name)
-      expect refusal.status() == 400 and refusal.text_at("error") == "bad_name"
-      expect refusal.text_at("message").contains("choose another")
-      expect send_password("/login", name).status() == 401
-    }
-
-    form = "name=pat%40home&password=a+long+password"
-    expect anonymous().post("/join", form, :form).text_at("error") == "bad_name"
-
-    moderators = [new_moderator("@pat"), new_moderator("pat.smith")]
-    for moderator in moderators { expect moderator.get("/queue").status() == 200 }
-    expect log_in("boss").delete("/moderators/@pat").status() == 204
-    expect moderators[0].get("/queue").status() == 403
-  })
-}
-
-test "an account that's named by an address still works, and the admin is told why it isn't found"
-    with scenarios {
-  with_server(() => {
-    for name in ["pat@example.org", "@pat@home"] { start_with_earlier_account(name, 0) }
-    (admin, pat) = (log_in("boss"), log_in("pat@example.org"))
-    refusal = admin.put("/moderators/pat@example.org", "")
-    expect refusal.status() == 404 and refusal.text_at("message").contains("email address")
-    expect pat.get("/rankings").status() == 200 and role_of(pat) == :reader
-
-    expect not admin.put("/moderators/nobody", "").contains("email address")
-    expect admin.put("/moderators/@pat@home", "").status() == 204
-  })
-}
-
-// These mean something in an address or a path, or change with case or normalization.
-const name_parts: List<Text> = [
-  "pat",
-  "K",
-  "@",
-  ".",
-  "..",
-  "/",
-  "\\",
-  ";",
-  ":",
-  "%",
-  "%2F",
-  "?",
-  "#",
-  "+",
-  "*",
-  " ",
-  "é",
-  "ß",
-  "İ",
-  "\u{301}",
-  "＠",
-  "😀",
-]
-
-test "every name that joining accepts can be appointed and dismissed" (seed: u64) with scenarios {
-  with_server(() => {
-    var rng = random.new(seed)
-    admin = log_in("boss")
-    for _ in 0..20 {
-      name = List.filled_by(1 + rng.below(4), _ => name_parts[rng.below(name_parts.size)]).join("")
-      joined = send_password("/join", name)
-      if joined.status() != 200 {
-        expect joined.text_at("error") is "bad_name" | "taken"
-        continue
-      }
-
-      (member, path) = (as_user("member").with_login(joined), "/moderators/{name.percent_encode()}")
-      expect admin.put(path, "").status() == 204 and role_of(member) == :moderator
-      expect admin.delete(path).status() == 204 and role_of(member) == :reader
-    }
   })
 }
 

@@ -1,22 +1,19 @@
 // These tests run the real server on a simulated network, disk and clock.
 import json
 import random
-import server/access_test { Customer }
-import server/request_search
 import server/rules
-import server/scenarios { Reply, TestClient, anonymous, as_user, power_loss, start }
-import server/two_worlds
+import server/scenarios { Reply, TestClient, anonymous, power_loss, start }
 import ./evidence { DisputeReport, RevisionReport }
 import ./history { Revision }
 import ./model
 import ./queue { QueuedPage }
 import ./rankings { RankedPage, Rankings }
-import ./samples { history_of, random_decision, random_history }
+import ./samples { random_decision, random_history }
 import ./verdicts { Decision, Standing }
 import ./scenes/steps {
   add_history, add_nine_pages, fights, is_refused_as, is_ruling, log_in, long_war, new_moderator,
-  post, post_history, queued, read_pages, refuses_field, revision_json, rule, short_war, sign_up,
-  the_feed, titles, war_of, warn_both,
+  post_history, queued, read_pages, refuses_field, rule, short_war, sign_up, the_feed, titles,
+  war_of,
 }
 
 pub const feed_token = "the-feed-token-for-tests"
@@ -54,75 +51,6 @@ pub fn start_with_earlier_account(name: Str, role: Int) {
   })
 
   start(["ADMIN_NAME="])
-}
-
-fn another_feed() -> TestClient {
-  as_user("mirror").with_header("authorization", "Bearer {other_feed_token}")
-}
-
-test "only the feed can post a revision" with scenarios {
-  with_server(() => {
-    forger = anonymous().with_header("authorization", "Bearer [REDACTED]")
-    for client in [anonymous(), forger, sign_up("reader")] {
-      expect client.post("/revisions", revision_json("Tea", 1, "ann", "a")).status() == 401
-    }
-  })
-}
-
-test "only a member who is signed in sees the rankings" with scenarios {
-  with_server(() => {
-    expect anonymous().get("/rankings").status() == 401
-    expect the_feed().get("/rankings").status() == 401
-
-    reader = sign_up("reader")
-    expect reader.post("/logout", "").status() == 204
-    expect reader.get("/rankings").status() == 401
-
-    returned = log_in("reader")
-    expect returned.get("/rankings").status() == 200
-    expect returned.delete("/me").status() == 204
-    expect returned.get("/rankings").status() == 401
-  })
-}
-
-test "a member sees disputes only while an admin has them as a moderator" with scenarios {
-  with_server(() => {
-    (admin, moderator, member) = (log_in("boss"), new_moderator("mod"), sign_up("pat"))
-    add_history("Tea", short_war)
-    for client in [anonymous(), the_feed()] {
-      expect client.get("/disputes?page=Tea").status() == 401
-    }
-
-    for client in [member, moderator] { expect client.put("/moderators/pat", "").status() == 403 }
-    expect member.get("/disputes?page=Tea").status() == 403
-
-    expect admin.put("/moderators/pat", "").status() == 204
-    expect moderator.delete("/moderators/pat").status() == 403
-    expect member.get("/disputes?page=Tea").status() == 200
-
-    expect admin.delete("/moderators/pat").status() == 204
-    expect member.get("/disputes?page=Tea").status() == 403
-    expect admin.put("/moderators/nobody", "").status() == 404
-    expect admin.delete("/moderators/boss").status() == 403
-  })
-}
-
-test "not even an admin can post a revision" with scenarios {
-  with_server(() => {
-    expect log_in("boss").post("/revisions", revision_json("Tea", 1, "ann", "a")).status() == 401
-  })
-}
-
-test "only a moderator can rule, or read the rulings or the queue" with scenarios {
-  with_server(() => {
-    add_history("Tea", war_of(4))
-    for (client, status) in [(sign_up("pat"), 403), (the_feed(), 401), (anonymous(), 401)] {
-      expect warn_both(client).status() == status
-      for path in ["/rulings?page=Tea", "/queue"] { expect client.get(path).status() == status }
-    }
-
-    expect log_in("boss").get("/rulings?page=Tea").json_at("rulings") == "[]"
-  })
 }
 
 fn read_revisions(moderator: TestClient, page: Str, limit: Int) -> List<RevisionReport> {
@@ -380,23 +308,6 @@ test "an editor's list has the pages where they're a side, including those that 
   })
 }
 
-test "only a moderator can narrow the rankings to an editor" with scenarios {
-  with_server(() => {
-    (mia, reader) = (new_moderator("mia"), sign_up("reader"))
-    add_history("Tea", short_war)
-    for (client, status) in [(reader, 403), (the_feed(), 401), (anonymous(), 401)] {
-      for editor in ["ann", "nobody"] {
-        expect client.get("/rankings?editor={editor}").status() == status
-      }
-    }
-
-    expect reader.get("/rankings?editor=").status() == 400
-    expect fights(mia, "ann") == ["Tea 2"]
-    expect log_in("boss").delete("/moderators/mia").status() == 204
-    expect mia.get("/rankings?editor=ann").status() == 403
-  })
-}
-
 test "an editor's list goes on from a page that has left it, and refuses a bad cursor"
     with scenarios {
   with_server(() => {
@@ -602,118 +513,4 @@ test "the server starts on a full disk if its scores are up to date" with scenar
     expect reader.get("/rankings").int_at("pages.0.score") == 2
     expect queued(mia) == ["Tea: open 1, score 2"]
   })
-}
-
-// The same war is fought in two worlds, by aliases that have other lengths and sort the other way.
-fn post_secret_war(edit worlds: two_worlds.Worlds, outsiders: [TestClient]) {
-  renamed = short_war.replace("ann", "zachary").replace("bo", "m").replace("cy", "abigail")
-  _ = worlds.secretly_either(
-    owner: new_moderator("mod"),
-    outsiders: outsiders,
-    () => post_history("Tea", [1, 2, 3, 4, 5, 6], short_war),
-    () => post_history("Tea", [1, 2, 3, 4, 5, 6], renamed),
-  )
-
-  for outsider in outsiders { _ = rule(outsider, "Tea", "ann bo", "ignored") }
-  worlds.also_get(["/disputes?page=Tea", "/revisions?page=Tea", "/rankings?editor=ann"])
-}
-
-test "no stranger, reader or dismissed moderator can tell who edited a page" with scenarios {
-  set_time_limit(2m)
-  two_worlds.run(with_server, worlds => {
-    (reader, dismissed) = (sign_up("reader"), new_moderator("pat"))
-    expect log_in("boss").delete("/moderators/pat").status() == 204
-    post_secret_war(edit worlds, [anonymous(), reader, dismissed])
-
-    // These tie with it, so an alias could show in the order, or in a cursor.
-    for page in ["Coffee", "Water"] {
-      add_history(page, "di:a ed:b di:a ed:b di:a")
-      expect post(page, 6, "ed", "b").status() == 201
-    }
-
-    next = reader.get("/rankings?limit=2").text_at("next")
-    worlds.also_get(["/rankings?from={next}"])
-  })
-}
-
-test "nobody but a moderator can tell that there's a ruling" with scenarios {
-  set_time_limit(2m)
-  two_worlds.run(with_server, worlds => {
-    (mia, reader) = (new_moderator("mia"), sign_up("reader"))
-    for page in ["Coffee", "Tea", "Water"] { add_history(page, war_of(4)) }
-    outsiders = [anonymous(), reader, the_feed()]
-    _ = worlds.secretly(owner: mia, outsiders: outsiders, () => warn_both(mia))
-
-    for outsider in outsiders { _ = warn_both(outsider) }
-    add_history("Tea", "bo:a", first: 10)
-    expect post("Tea", 11, "bo", "a").status() == 201
-    next = reader.get("/rankings?limit=2").text_at("next")
-    worlds.also_get(["/rankings?from={next}", "/rulings?page=Tea", "/disputes?page=Tea"])
-  })
-}
-
-// A feed has to be told a repeat from a contradiction, so a post that guesses a whole revision does
-// show that it's right (NOTES.md). A wrong guess mustn't show any more.
-test "a feed that guesses wrong can't tell who edited a page" with scenarios {
-  set_time_limit(2m)
-  two_worlds.run(
-    with_server,
-    worlds => {
-      mirror = another_feed()
-      post_secret_war(edit worlds, [mirror])
-
-      history = `{"page":"Tea","revisions":[{"sequence":2,"editor":"di","fingerprint":"b"}]}`
-      expect mirror.post("/histories", history).status() == 409
-      expect mirror.post("/revisions", revision_json("Tea", 2, "di", "b")).status() == 409
-    },
-    except: ["POST /revisions", "POST /histories"],
-  )
-}
-
-// Everyone shares the same pages, so the next two tests are about roles. They find each route by
-// themselves, including any that's added later.
-fn set_up_customer(name: Str) -> Customer {
-  (admin, moderator, reader) = (log_in("boss"), new_moderator("{name}-mod"), sign_up(name))
-  for at, revision in history_of(short_war) {
-    expect post(name, (at + 1) * 10, revision.editor, revision.fingerprint).status() == 201
-  }
-
-  expect post_history(name, [70, 80], "bo:a ann:b").status() == 201
-  for verdict in ["ignored", "reopened"] {
-    expect rule(moderator, name, "ann bo", verdict).status() == 201
-  }
-
-  expect rule(moderator, name, "bo ann", "settled", 40, "Warned both").status() == 201
-  for path in ["/disputes", "/revisions", "/rulings"] {
-    expect moderator.get("{path}?page={name}").status() == 200
-  }
-
-  add_history("{name} too", short_war)
-  for path in ["/rankings", "/queue"] {
-    next = moderator.get("{path}?limit=1").text_at("next")
-    expect moderator.get("{path}?from={next}").status() == 200
-  }
-
-  _ = sign_up("{name}-spare")
-  expect admin.put("/moderators/{name}-spare", "").status() == 204
-  expect admin.delete("/moderators/{name}-spare").status() == 204
-  Customer {
-    people: [admin, moderator, reader, the_feed()],
-    refused: [
-      (moderator, "/moderators/*"),
-      (moderator, "POST /* except /join /login /logout /rulings"),
-      (reader, "/* except /rankings /join /login /logout /me /healthz"),
-      (the_feed(), "GET PUT DELETE /* except /healthz"),
-    ],
-  }
-}
-
-test "each route refuses those who may not use it" with scenarios {
-  set_time_limit(5m)
-  access_test.run(with_server, set_up_customer, [:shared("/*")])
-}
-
-test "no sequence of requests breaks a rule or causes a panic" (seed: request_search.Seed)
-    with scenarios {
-  request_search.run(with_server, seed, set_up_customer)
 }

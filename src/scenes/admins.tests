@@ -55,6 +55,36 @@ test "a replaced admin is an ordinary member, until the new one appoints them" w
   })
 }
 
+test "if the old admin's account is gone, replacing the new one logs the moderators"
+    with scenarios {
+  with_server(() => {
+    _ = new_moderator("pat.smith")
+    restart_with_admin("chief")
+    (chief, mo) = (log_in("chief"), sign_up("mo"))
+    for name in ["boss", "mo"] { expect chief.put("/moderators/{name}", "").status() == 204 }
+    expect chief.delete("/me").status() == 204
+
+    moderators = ["boss", "pat.smith", "mo"]
+    since_leaving = scenarios.checkpoint()
+    restart_with_admin("dee")
+    dee = log_in("dee")
+    expect role_of(dee) == :admin and role_of(mo) == :moderator
+    expect not moderators.any(name => since_leaving.was_logged(json.quote(name)))
+
+    since_dee = scenarios.checkpoint()
+    restart_with_admin("eve")
+    lines = since_dee.log_lines()
+    expect lines.any(line => line.contains("demoting") and line.contains(`"dee"`))
+    for name in moderators {
+      expect lines.any(line => line.contains("a moderator") and line.contains(json.quote(name)))
+    }
+
+    expect dee.get("/queue").status() == 403
+    expect log_in("eve").delete("/moderators/mo").status() == 204
+    expect mo.get("/queue").status() == 403
+  })
+}
+
 data ModelMember { role: Role, session: TestClient }
 
 fn admins_among(people: Map<Text, ModelMember>) -> List<Text> {

@@ -4,7 +4,7 @@ import server/scenarios { Reply, start }
 import ../main { with_server }
 import ./steps {
   add_history, add_nine_pages, fights, log_in, long_war, new_moderator, post_history, refuses_field,
-  rule, short_war, sign_up, titles, war_of,
+  rule, short_war, sign_up, titles, war_of, war_with_a_bot,
 }
 
 test "a list has 50 items by default, and 200 at most" with scenarios {
@@ -141,5 +141,18 @@ test "a list goes on from just where its own next was, and refuses any other fro
         if other != at { expect refuses_field(admin.get("{list}from={next}"), "from") }
       }
     }
+  })
+}
+
+test "the cursors that an earlier release gave out still work" with scenarios {
+  with_server(() => {
+    admin = log_in("boss")
+    add_nine_pages(admin)
+    add_history("Nuts", war_with_a_bot)
+    expect rule(admin, "Nuts", "bot bo", "ignored").status() == 201
+
+    expect titles(admin.get("/rankings?limit=2&from=6.UmljZQ.06c8b219")) == ["Nuts", "Tea"]
+    expect titles(admin.get("/rankings?editor=di&from=6.UmljZQ.158f350e")) == ["Figs", "Kale"]
+    expect titles(admin.get("/queue?limit=2&from=7.SmFt.79275497")) == ["Tea", "Nuts"]
   })
 }

@@ -70,3 +70,34 @@ test "every list refuses every field that it doesn't take" (seed: u64) with scen
     }
   })
 }
+
+test "a member gets 403 before an unknown field's 400, but after a malformed one's in the rankings"
+    with scenarios {
+  with_server(() => {
+    member = sign_up("@pat")
+    for path in ["/rankings?editor=ann&x=1", "/queue?limit=0"] {
+      expect member.get(path).status() == 403
+    }
+
+    expect refuses_field(member.get("/rankings?editor=&x=1"), "editor")
+    expect refuses_field(member.get("/rankings?editor=ann&limit=0"), "limit")
+  })
+}
+
+test "each list names the first field that it finds fault with" with scenarios {
+  with_server(() => {
+    admin = log_in("boss")
+    add_history("Tea", short_war)
+    refused = [
+      ("/rankings?x=1&limit=0", "limit"),
+      ("/queue?x=1&limit=0", "x"),
+      ("/rankings?x=1&from=junk", "x"),
+      ("/rankings?editor=ann&x=1&from=junk", "x"),
+      ("/disputes?page=None&x=1", "x"),
+      ("/rankings?editor=ann&editor=di", "editor"),
+      ("/revisions?page=Tea&from=", "from"),
+      ("/rulings?page=Tea&from=", "from"),
+    ]
+    for (path, field) in refused { expect refuses_field(admin.get(path), field) }
+  })
+}

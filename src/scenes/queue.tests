@@ -1,10 +1,12 @@
 // How rulings and later revisions decide a page's open rounds, and its place in the queue.
 // Returns each dispute's editors, rounds, open rounds and ruling.
+import json
 import server/scenarios { TestClient, start }
+import ../evidence { RevertReport }
 import ../main { with_server }
 import ./steps {
-  add_history, is_refused_as, is_ruling, log_in, new_moderator, post_history, queued, rule,
-  short_war, war_of, warn_both,
+  add_history, fights, is_refused_as, is_ruling, log_in, new_moderator, post_history, queued, rule,
+  short_war, war_of, war_with_a_bot, warn_both,
 }
 
 fn standings(moderator: TestClient, page: Str) -> List<Text> {
@@ -120,5 +122,20 @@ test "a ruling still applies when its dispute is dissolved and returns" with sce
     expect post_history("Oats", [70, 80], "bo:a ann:b").status() == 201
     expect standings(mia, "Oats") == ["ann bo: rounds 2, open 0, ruling 1"]
     expect queued(mia).is_empty()
+  })
+}
+
+test "a bot can be named as a side, and ignoring it leaves the real fight open" with scenarios {
+  with_server(() => {
+    admin = log_in("boss")
+    add_history("Nuts", war_with_a_bot)
+    expect standings(admin, "Nuts")
+      == ["ann bo: rounds 3, open 3, ruling null", "bo bot: rounds 2, open 2, ruling null"]
+    reverts = admin.get("/disputes?page=Nuts").json_at("disputes.1.sides.1.reverts")
+    expect json.decode<List<RevertReport>>(reverts).map(revert => revert.sequence) == [8, 13]
+
+    ruling = `{"page":"Nuts","editors":["bot","bo"],"verdict":"ignored","through":null,"note":null}`
+    expect is_ruling(admin.post("/rulings", ruling), 201, 1)
+    expect queued(admin) == ["Nuts: open 3, score 5"] and fights(admin, "bot") == ["Nuts 5"]
   })
 }

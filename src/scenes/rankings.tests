@@ -2,7 +2,10 @@
 import server/scenarios
 import ../main { with_server }
 import ../rankings { RankedPage }
-import ./steps { add_history, long_war, new_moderator, post, read_pages, short_war, sign_up }
+import ./steps {
+  add_history, add_nine_pages, log_in, long_war, new_moderator, post, queued, read_pages, short_war,
+  sign_up,
+}
 
 test "pages are ranked by their disputes, and not by how busy they are" with scenarios {
   with_server(() => {
@@ -59,5 +62,27 @@ test "an editor's list is complete, wherever their pages are in the rankings" wi
           == all.filter(it => opponents.get(it.page) is some(opponent) and opponent == editor)
       }
     }
+  })
+}
+
+// README.md lists these among its limits.
+test "some real wars score 0, and stay out of the queue" with scenarios {
+  with_server(() => {
+    admin = log_in("boss")
+    add_nine_pages(admin)
+    queue = queued(admin)
+    add_history("Mint", "cy:a0 ann:b0 bo:a0 cy:a1 ann:b1 bo:a1 cy:a2 ann:b2 bo:a2")
+    add_history("Peas", "cy:a" + " ann:b bo:c ann:a".repeat(6))
+    add_history("Soup", "cy:a" + " ann:b ann:b2 bo:c bo:c2".repeat(6))
+    add_history("Yams", "cy:a" + " ann:b bo:a di:b ed:a".repeat(6))
+
+    mint = admin.get("/revisions?page=Mint")
+    expect List.filled_by(9, at => mint.json_at("revisions.{at}.undone_by"))
+      == ["null", "3", "null", "null", "6", "null", "null", "9", "null"]
+    expect queued(admin) == queue
+    expect read_pages<RankedPage>(admin, "/rankings?limit=50")
+        .last_items(5)
+        .map(it => "{it.page} {it.score}")
+      == ["Mint 0", "Peas 0", "Plum 0", "Soup 0", "Yams 0"]
   })
 }

@@ -43,6 +43,9 @@ pub const long_war = "cy:a ann:b bo:a ann:b bo:a ann:b bo:a ann:b"
 
 pub fn war_of(turns: Int) -> Text { "cy:a" + " ann:b bo:a".repeat(turns) }
 
+// The bot only signs Ann's text.
+pub const war_with_a_bot = "cy:a" + " ann:b bot:bs bo:a ann:bs bo:a".repeat(3)
+
 pub fn revision_json(page: Str, sequence: Int, editor: Str, fingerprint: Str) -> Text {
   json.object()
     .put("page", page)

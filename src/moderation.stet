@@ -5,8 +5,7 @@ import server/http { Later, Request, Response, Staff }
 import server/verbs { Verbs }
 import ./evidence { DisputeReport, RevisionReport, describes_revision }
 import ./history { NumberedHistory, Sequence, Title }
-import ./queries
-import ./rankings { PageSize }
+import ./queries { Limit }
 import ./state { database }
 
 pub fn add_routes(edit router: http.Router<Text>) {
@@ -33,7 +32,7 @@ fn list_disputes(moderator: Staff<Text>, request: Request, query: Later<OfPage>)
   })
 }
 
-data WantedRevisions is http.Query { page: Title, from: Sequence = 0, limit: PageSize = 50 }
+data WantedRevisions is http.Query { page: Title, from: Sequence = 0, limit: Limit = 50 }
 
 data Revisions { page: Text, revisions: List<RevisionReport>, next: Int? }
 Revisions is Json { writes_null = true }

@@ -9,7 +9,7 @@ pub fn rankings_read_only_the_summaries(
   take state: State,
   take other: State,
   after: Place?,
-  limit: PageSize,
+  limit: Limit,
 ) -> ProofOnly<Bool> fails nothing {
   claim result
 

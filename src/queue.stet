@@ -3,13 +3,12 @@ import json { Json }
 import server/http { Later, Request, Staff }
 import server/verbs { Verbs }
 import ./cursors
-import ./queries
-import ./rankings { PageSize }
+import ./queries { Limit }
 import ./state { Place, State, database }
 
 pub fn add_routes(edit router: http.Router<Text>) { router.read("GET /queue", list_queue) }
 
-data Wanted is http.Query { from: Text = "", limit: PageSize = 50 }
+data Wanted is http.Query { from: Text = "", limit: Limit = 50 }
 
 pub data QueuedPage is Json { page: Text, open: Int, score: Int }
 pub data Queue { pages: List<QueuedPage>, next: Text? }
@@ -21,7 +20,7 @@ fn list_queue(moderator: Staff<Text>, request: Request, query: Later<Wanted>) ->
   database.read(request, state => queue_reply(state, after, wanted.limit, moderator))
 }
 
-fn queue_reply(state: State, after: Place?, limit: PageSize, moderator: Staff<Text>) -> Queue {
+fn queue_reply(state: State, after: Place?, limit: Limit, moderator: Staff<Text>) -> Queue {
   // Each page is shown with its own numbers.
   claim every queued in result.pages {
     state.summary(queued.page) is some(summary)

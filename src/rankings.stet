@@ -7,7 +7,7 @@ import server/verbs { Verbs }
 import ./cursors { Listing }
 import ./disputes { Summary }
 import ./history { Alias }
-import ./queries
+import ./queries { Limit }
 import ./state { Place, State, database }
 
 // A read of an editor's list may go through all of their pages.
@@ -15,32 +15,32 @@ pub fn add_routes(edit router: http.Router<Text>) {
   router.with(queries.long_read, group => group.read("GET /rankings", list_rankings))
 }
 
-pub type PageSize = Int where 1 <= it <= 200
-
-data Wanted { editor: Alias?, from: Text = "", limit: PageSize = 50 }
+data Wanted { editor: Alias?, from: Text = "", limit: Limit = 50 }
 Wanted is http.Query { null_is_none = false }
 
 pub data RankedPage is Json { page: Text, score: Int, disputes: Int, revisions: Int }
 pub data Rankings { pages: List<RankedPage>, next: Text? }
 Rankings is Json { writes_null = true }
 
-// A member who may not pass `editor` gets 403 even if the query has an unknown field.
+// A member who may not pass `editor` gets 403 even if the query has an unknown field. So unlike the
+// other lists, this one reads the fields that it knows before it refuses the rest.
 fn list_rankings(caller: MaybeStaff<Text>, request: Request, query: Later<Wanted>) -> Rankings {
-  editor = query.read().editor else return list_every_page(request, query)
-  moderator = caller.staff else fail error.forbidden("only a moderator can see an editor's fights")
-  wanted = queries.read(request, query)
-  after = cursors.read(:fights(editor), wanted.from)
-  database.read(request, state => fights_reply(state, after, wanted.limit, editor, moderator))
-}
-
-fn list_every_page(request: Request, query: Later<Wanted>) -> Rankings {
-  wanted = queries.read(request, query)
-  after = cursors.read(:rankings, wanted.from)
-  database.read(request, state => rankings_reply(state, after, wanted.limit))
+  Wanted { editor, from, limit } = query.read()
+  if editor is some(alias) {
+    moderator =
+      caller.staff else fail error.forbidden("only a moderator can see an editor's fights")
+    queries.refuse_unknown_fields<Wanted>(request)
+    after = cursors.read(:fights(alias), from)
+    database.read(request, state => fights_reply(state, after, limit, alias, moderator))
+  } else {
+    queries.refuse_unknown_fields<Wanted>(request)
+    after = cursors.read(:rankings, from)
+    database.read(request, state => rankings_reply(state, after, limit))
+  }
 }
 
 // privacy.stet proves that this gives away no alias, so put any new logic for other members here.
-pub fn rankings_reply(state: State, after: Place?, limit: PageSize) -> Rankings {
+pub fn rankings_reply(state: State, after: Place?, limit: Limit) -> Rankings {
   // Each page is shown with its own summary.
   claim every ranked in result.pages {
     state.summary(ranked.page) is some(summary)
@@ -70,7 +70,7 @@ fn ranked_page(page: Str, summary: Summary) -> RankedPage {
 fn fights_reply(
   state: State,
   after: Place?,
-  limit: PageSize,
+  limit: Limit,
   editor: Str,
   moderator: Staff<Text>,
 ) -> Rankings {

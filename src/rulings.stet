@@ -4,8 +4,7 @@ import json { Json }
 import server/http { Later, Request, Response, Staff }
 import server/verbs { Verbs }
 import ./history { Alias, Sequence, Title }
-import ./queries
-import ./rankings { PageSize }
+import ./queries { Limit }
 import ./state { RulingRefusal, database }
 import ./verdicts { Decision, Note, Pair, Ruling }
 
@@ -74,7 +73,7 @@ fn error_for(refusal: RulingRefusal) -> error.Error {
   }
 }
 
-data WantedRulings is http.Query { page: Title, from: Sequence = 0, limit: PageSize = 50 }
+data WantedRulings is http.Query { page: Title, from: Sequence = 0, limit: Limit = 50 }
 
 data RulingReport {
   number: Int,

@@ -11,7 +11,8 @@ import ./disputes {
   tally,
 }
 import ./history { NumberedHistory, Revision, Sequence, Title }
-import ./rankings { PageSize, rankings_reply }
+import ./queries { Limit }
+import ./rankings { rankings_reply }
 import ./verdicts { Decision, Ruling, find_standings, total_open }
 
 pub type State {

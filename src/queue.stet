@@ -2,9 +2,9 @@
 import json { Json }
 import server/http { Later, Request, Staff }
 import server/verbs { Verbs }
-import ./cursors
+import ./paging { Place }
 import ./queries { Limit }
-import ./state { Place, State, database }
+import ./state { State, database }
 
 pub fn add_routes(edit router: http.Router<Text>) { router.read("GET /queue", list_queue) }
 
@@ -16,7 +16,7 @@ Queue is Json { writes_null = true }
 
 fn list_queue(moderator: Staff<Text>, request: Request, query: Later<Wanted>) -> Queue {
   wanted = queries.read(request, query)
-  after = cursors.read(:queue, wanted.from)
+  after = paging.read_cursor(:queue, wanted.from)
   database.read(request, state => queue_reply(state, after, wanted.limit, moderator))
 }
 
@@ -37,4 +37,6 @@ fn queue_reply(state: State, after: Place?, limit: Limit, moderator: Staff<Text>
   Queue { pages, next }
 }
 
-fn QueuedPage.cursor(self) -> Text { cursors.after(:queue, @open, @page) }
+fn QueuedPage.cursor(self) -> Text {
+  paging.cursor_for(:queue, Place { count: @open, page: @page })
+}

@@ -4,11 +4,11 @@ import error
 import json { Json }
 import server/http { Later, MaybeStaff, Request, Staff }
 import server/verbs { Verbs }
-import ./cursors { Listing }
 import ./disputes { Summary }
 import ./history { Alias }
+import ./paging { Listing, Place }
 import ./queries { Limit }
-import ./state { Place, State, database }
+import ./state { State, database }
 
 // A read of an editor's list may go through all of their pages.
 pub fn add_routes(edit router: http.Router<Text>) {
@@ -30,11 +30,11 @@ fn list_rankings(caller: MaybeStaff<Text>, request: Request, query: Later<Wanted
     moderator =
       caller.staff else fail error.forbidden("only a moderator can see an editor's fights")
     queries.refuse_unknown_fields<Wanted>(request)
-    after = cursors.read(:fights(alias), from)
+    after = paging.read_cursor(:fights(alias), from)
     database.read(request, state => fights_reply(state, after, limit, alias, moderator))
   } else {
     queries.refuse_unknown_fields<Wanted>(request)
-    after = cursors.read(:rankings, from)
+    after = paging.read_cursor(:rankings, from)
     database.read(request, state => rankings_reply(state, after, limit))
   }
 }
@@ -56,7 +56,9 @@ pub fn rankings_reply(state: State, after: Place?, limit: Limit) -> Rankings {
   Rankings { pages, next }
 }
 
-fn RankedPage.cursor_in(self, listing: Listing) -> Text { cursors.after(listing, @score, @page) }
+fn RankedPage.cursor_in(self, listing: Listing) -> Text {
+  paging.cursor_for(listing, Place { count: @score, page: @page })
+}
 
 fn ranked_page(page: Str, summary: Summary) -> RankedPage {
   RankedPage {

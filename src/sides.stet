@@ -75,64 +75,3 @@ fn State.apply_side_changes(edit self, page: Str, changes: SideChanges) {
   for editor in changes.removed { @sides.remove((page, editor)) }
   for editor in changes.added { @sides.put((page, editor), IsSide {}) }
 }
-
-// Returns the first `count` pages after `after` in the rankings on which `editor` is a side. That
-// shows who is on a side, so it takes a moderator.
-pub fn State.fought_pages(
-  self,
-  editor: Str,
-  after: Place?,
-  count: Size,
-  _moderator: Staff<Text>,
-) -> List<Text> {
-  claim every page in result { @is_side(page, editor) }
-
-  // A list that isn't full has missed nothing.
-  claim result.size == count or every page: Text {
-    if @is_side(page, editor) and @comes_after(page, after) { result.has(page) }
-  }
-
-  // An editor with many pages usually has enough of them close by. Looking any further than they
-  // have pages would cost more than sorting those.
-  total = @sides.count_by(it => it.editor, editor)
-  var nearby = List<Text>()
-  for row in @summaries.all_by(it => it.rank).after(after).limit(total) {
-    if @sides.has((row.key(), editor)) { nearby.push(row.key()) }
-    if nearby.size == count { return nearby }
-  }
-
-  @sorted_places(editor, after).first_items(count).map(((_, page)) => page)
-}
-
-pub spec fn State.comes_after(self, page: Str, after: Place?) -> Bool {
-  summary = @summary(page) else return false
-  last = after else return true
-  -summary.score > last.0 or (-summary.score == last.0 and page > last.1)
-}
-
-fn State.sorted_places(self, editor: Str, after: Place?) -> List<Place> {
-  claim every place in result { @is_side(place.1, editor) }
-  claim every page: Text {
-    if @is_side(page, editor) and @comes_after(page, after) {
-      any place in result { place.1 == page }
-    }
-  }
-
-  var places = List<Place>()
-  keys = @sides.all_with_key(it => it.editor, editor).keys()
-  for at, (page, _) in keys {
-    invariant every place in places { @is_side(place.1, editor) }
-    invariant every done in 0..at {
-      if @comes_after(keys[done].0, after) {
-        any place in places { place.1 == keys[done].0 }
-      }
-    }
-
-    place: Place = (-@summary_of(page).score, page)
-    if after is some(last) and place <= last { continue }
-    places.push(place)
-  }
-
-  places.sort()
-  places
-}

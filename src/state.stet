@@ -1,5 +1,5 @@
 // The stored data, and the rules that every change to it follows.
-part pages, scores, sides, ruling_log, delivery, privacy, proofs/state
+part pages, scores, sides, lists, ruling_log, delivery, privacy, proofs/state
 
 import system
 import server/http { Staff }
@@ -11,6 +11,7 @@ import ./disputes {
   tally,
 }
 import ./history { NumberedHistory, Revision, Sequence, Title }
+import ./paging { Place }
 import ./queries { Limit }
 import ./rankings { rankings_reply }
 import ./verdicts { Decision, Ruling, find_standings, total_open }
@@ -159,27 +160,6 @@ pub fn State.record(edit self, page: Title, posted: [(Sequence, Revision)]) -> S
   if @revisions.count_under(page) > max_page_revisions { fail Refusal.page_full }
   @rescore(page, @disputes(page))
   added
-}
-
-// Where a page comes in the rankings or the queue: its score or its open rounds, negated, and its
-// title.
-pub type Place = (Int, Text)
-
-// Lists up to `count` pages from the highest score down, and by title where they tie.
-pub fn State.rankings(self, after: Place?, count: Size) -> List<(Text, Summary)> {
-  @summaries.all_by(it => it.rank).after(after).limit(count).to_list()
-}
-
-// Lists up to `count` pages that have open rounds, each with how many, from the most down, and by
-// title where they tie.
-pub fn State.queue(self, after: Place?, count: Size, _moderator: Staff<Text>) -> List<(Text, Int)> {
-  rows = @open_rounds.all_by(it => it.queue).after(after).limit(count).to_list()
-  rows.map(((page, open)) => (page, Int(open)))
-}
-
-// Call this for a page that's known to have a dispute.
-pub fn State.summary_of(self, page: Str) -> Summary {
-  @summaries.get(page) else panic("a page with a dispute isn't ranked")
 }
 
 pub State is saved_state.Stored {

@@ -3,6 +3,8 @@
 import codec
 import crc
 import error
+import json { Json }
+import ./queries { Limit }
 
 pub type Listing = rankings | queue | fights(editor: Text)
 
@@ -17,6 +19,25 @@ fn Listing.label(self) -> Text {
 // Where a page comes in a list. `count` is its score, or in the queue its open rounds. The highest
 // count comes first, and ties go by title.
 pub data Place { count: Int, page: Text }
+
+// One reply's worth of a list. `next` is none if the list ends here.
+pub data Portion<T> { pages: List<T>, next: Text? }
+pub Portion<T: Json> is Json { writes_null = true }
+
+// `find` returns up to the given number of the list's pages. Asking it for one more than fits shows
+// whether there's a `next`.
+pub fn portion_of<T>(
+  listing: Listing,
+  limit: Limit,
+  find: fn(Size) -> List<T>,
+  place_of: fn(T) -> Place,
+) -> Portion<T> {
+  var pages = find(limit + 1)
+  if pages.size <= limit { return Portion { pages, next: none } }
+  pages.truncate(limit)
+  next = cursor_for(listing, place_of(pages[limit - 1]))
+  Portion { pages, next }
+}
 
 // The checksum tells a cursor from a damaged one, and from another list's. It needn't be secret,
 // since a caller may start anywhere in a list.

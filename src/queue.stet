@@ -2,7 +2,7 @@
 import json { Json }
 import server/http { Later, Request, Staff }
 import server/verbs { Verbs }
-import ./paging { Place }
+import ./paging { Place, Portion }
 import ./queries { Limit }
 import ./state { State, database }
 
@@ -11,8 +11,7 @@ pub fn add_routes(edit router: http.Router<Text>) { router.read("GET /queue", li
 data Wanted is http.Query { from: Text = "", limit: Limit = 50 }
 
 pub data QueuedPage is Json { page: Text, open: Int, score: Int }
-pub data Queue { pages: List<QueuedPage>, next: Text? }
-Queue is Json { writes_null = true }
+type Queue = Portion<QueuedPage>
 
 fn list_queue(moderator: Staff<Text>, request: Request, query: Later<Wanted>) -> Queue {
   wanted = queries.read(request, query)
@@ -28,15 +27,13 @@ fn queue_reply(state: State, after: Place?, limit: Limit, moderator: Staff<Text>
       and queued.score == summary.score
   }
 
-  // One more than fits shows whether there's a `next`.
-  found = state.queue(after, limit + 1, moderator)
-  pages = found.first_items(limit)
-    .map(((page, open)) => QueuedPage { page, open, score: state.summary_of(page).score })
-
-  next = if found.size > limit { some(pages[limit - 1].cursor()) } else { none }
-  Queue { pages, next }
+  paging.portion_of(
+    :queue,
+    limit,
+    count => state.queue(after, count, moderator)
+      .map(((page, open)) => QueuedPage { page, open, score: state.summary_of(page).score }),
+    QueuedPage.place,
+  )
 }
 
-fn QueuedPage.cursor(self) -> Text {
-  paging.cursor_for(:queue, Place { count: @open, page: @page })
-}
+fn QueuedPage.place(self) -> Place { Place { count: @open, page: @page } }

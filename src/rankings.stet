@@ -6,7 +6,7 @@ import server/http { Later, MaybeStaff, Request, Staff }
 import server/verbs { Verbs }
 import ./disputes { Summary }
 import ./history { Alias }
-import ./paging { Listing, Place }
+import ./paging { Place, Portion }
 import ./queries { Limit }
 import ./state { State, database }
 
@@ -19,8 +19,7 @@ data Wanted { editor: Alias?, from: Text = "", limit: Limit = 50 }
 Wanted is http.Query { null_is_none = false }
 
 pub data RankedPage is Json { page: Text, score: Int, disputes: Int, revisions: Int }
-pub data Rankings { pages: List<RankedPage>, next: Text? }
-Rankings is Json { writes_null = true }
+pub type Rankings = Portion<RankedPage>
 
 // A member who may not pass `editor` gets 403 even if the query has an unknown field. So unlike the
 // other lists, this one reads the fields that it knows before it refuses the rest.
@@ -49,16 +48,15 @@ pub fn rankings_reply(state: State, after: Place?, limit: Limit) -> Rankings {
       and ranked.revisions == summary.revisions
   }
 
-  // One more than fits shows whether there's a `next`.
-  found = state.rankings(after, limit + 1)
-  pages = found.first_items(limit).map(((page, summary)) => ranked_page(page, summary))
-  next = if found.size > limit { some(pages[limit - 1].cursor_in(:rankings)) } else { none }
-  Rankings { pages, next }
+  paging.portion_of(
+    :rankings,
+    limit,
+    count => state.rankings(after, count).map(((page, summary)) => ranked_page(page, summary)),
+    RankedPage.place,
+  )
 }
 
-fn RankedPage.cursor_in(self, listing: Listing) -> Text {
-  paging.cursor_for(listing, Place { count: @score, page: @page })
-}
+fn RankedPage.place(self) -> Place { Place { count: @score, page: @page } }
 
 fn ranked_page(page: Str, summary: Summary) -> RankedPage {
   RankedPage {
@@ -94,8 +92,11 @@ fn fights_reply(
     }
   }
 
-  found = state.fought_pages(editor, after, limit + 1, moderator)
-  pages = found.first_items(limit).map(page => ranked_page(page, state.summary_of(page)))
-  next = if found.size > limit { some(pages[limit - 1].cursor_in(:fights(editor))) } else { none }
-  Rankings { pages, next }
+  paging.portion_of(
+    :fights(editor),
+    limit,
+    count => state.fought_pages(editor, after, count, moderator)
+      .map(page => ranked_page(page, state.summary_of(page))),
+    RankedPage.place,
+  )
 }

@@ -12,6 +12,7 @@ import server/saved_state
 import ./accounts
 import ./feed
 import ./moderation
+import ./privacy  // so that a release proves it
 import ./queue
 import ./rankings
 import ./renaming  // so that a release proves it

@@ -1,21 +1,24 @@
 // Proves that the rankings give away no alias and no ruling. They're all that a member who isn't a
 // moderator can read. Nothing calls this code.
-part of state
+import ./disputes { Summary }
+import ./paging { Place }
+import ./queries { Limit }
+import ./rankings { rankings_reply }
+import ./state { State }
 
-// Replacing everything but the summaries makes no difference to the reply, with its order and its
-// `next`. `fails nothing` rules out a refusal that depends on the rest. The summaries are made from
-// the revisions, and renaming.stet covers that.
+// Two stores with the same summaries give the same reply, with its order and its `next`, whatever
+// else they hold. `fails nothing` rules out a refusal that depends on the rest. The summaries are
+// made from the revisions, and renaming.stet covers that.
 pub fn rankings_read_only_the_summaries(
-  take state: State,
-  take other: State,
+  one: State,
+  other: State,
   after: Place?,
   limit: Limit,
 ) -> ProofOnly<Bool> fails nothing {
-  claim result
+  claim if one.has_same_summaries(other) { result }
 
-  before = rankings_reply(state, after, limit)
-  replaced = State { ..other, summaries: take state.summaries }
-  proof_only(identical(before, rankings_reply(replaced, after, limit)))
+  (ones, others) = (rankings_reply(one, after, limit), rankings_reply(other, after, limit))
+  proof_only(identical(ones, others))
 }
 
 // A field that the rankings don't show could still get into their order or a cursor.

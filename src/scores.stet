@@ -7,6 +7,10 @@ pub spec fn State.summary(self, page: Str) -> Summary? {
   if page.size <= Size.max_items() { @summaries.row(page) } else { none }
 }
 
+pub spec fn State.has_same_summaries(self, other: State) -> Bool {
+  identical(@summaries, other.summaries)
+}
+
 pub spec fn State.open(self, page: Str) -> Int {
   if page.size <= Size.max_items() and @open_rounds.row(page) is some(open) { open } else { 0 }
 }

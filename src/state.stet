@@ -1,5 +1,5 @@
 // The stored data, and the rules that every change to it follows.
-part pages, scores, sides, lists, ruling_log, delivery, privacy, proofs/state
+part pages, scores, sides, lists, ruling_log, delivery, proofs/state
 
 import system
 import server/http { Staff }
@@ -12,8 +12,6 @@ import ./disputes {
 }
 import ./history { NumberedHistory, Revision, Sequence, Title }
 import ./paging { Place }
-import ./queries { Limit }
-import ./rankings { rankings_reply }
 import ./verdicts { Decision, Ruling, find_standings, total_open }
 
 pub type State {

@@ -58,12 +58,12 @@ fn record(
   revisions: [(Sequence, Revision)],
 ) -> Response {
   database.write(request, feed, (state, _) => {
-    added = state.record(page, revisions) catch refusal { fail conflict_for(refusal) }
+    added = state.record(page, revisions) catch refusal { fail error_for(refusal) }
     http.json_of(if added > 0 { 201 } else { 200 }, Receipt { added })
   })
 }
 
-fn conflict_for(refusal: Refusal) -> error.Error {
+fn error_for(refusal: Refusal) -> error.Error {
   match refusal {
     :contradiction(sequence) => error.conflict(
       "revision {sequence} was already posted with other content",

@@ -44,7 +44,7 @@ pub spec fn has_one_gap(history: [Revision], editor: Str, version: Int, revert: 
 }
 
 // Since the version that `revert` restores, its editor is seen to have crossed someone's work.
-pub spec fn is_settled(history: [Revision], revert: Int) -> Bool {
+pub spec fn is_untangled(history: [Revision], revert: Int) -> Bool {
   any version in 0..revert {
     restores(history, revert, version) and any to in 0..=revert {
       any from in version..to { crosses(history, history[revert].editor, from, to) }
@@ -57,20 +57,20 @@ pub spec fn is_settled(history: [Revision], revert: Int) -> Bool {
 pub spec fn is_tangled(history: [Revision], revert: Int, target: Int) -> Bool {
   0 <= target < revert < history.size
     and history[revert].editor != history[target].editor
-    and not is_settled(history, revert)
+    and not is_untangled(history, revert)
 }
 
 // Returns, for each revision, whether it may be counted as undoing other editors.
-pub fn find_settled(history: [Revision], restored: [Size?]) -> List<Bool> {
+pub fn find_untangled(history: [Revision], restored: [Size?]) -> List<Bool> {
   proved require lists_restored(history, restored)
   claim result.size == history.size
-  claim every revert in 0..history.size { result[revert] == is_settled(history, revert) }
+  claim every revert in 0..history.size { result[revert] == is_untangled(history, revert) }
 
-  var settled = List.filled(history.size, false), works = Map<Str, Work>()
+  var untangled = List.filled(history.size, false), works = Map<Str, Work>()
   for at in 1..history.size {
     invariant lists_work(history, works, at)
     invariant every revert in 0..history.size {
-      settled[revert] == (revert < at and is_settled(history, revert))
+      untangled[revert] == (revert < at and is_untangled(history, revert))
     }
 
     if restored[at] == some(at - 1) { continue }
@@ -79,13 +79,13 @@ pub fn find_settled(history: [Revision], restored: [Size?]) -> List<Bool> {
 
     version = restored[at] else continue
     work.close_circle(history, history[at].editor, version, at)
-    settled[at] = work.crossed_from is some(from) and from >= version
+    untangled[at] = work.crossed_from is some(from) and from >= version
 
     opener = history[version + 1].editor[..]
     works[opener].close_circle(history, opener, version, at)
   }
 
-  settled
+  untangled
 }
 
 // `gaps` is a running count, from the editor's first change up to this one.
@@ -242,11 +242,11 @@ pub proof fn undoing_the_last_edit_crosses(history: [Revision], revert: Int) {
 }
 
 // The revert changes the page, and is its editor's only change since the version that it restores.
-pub proof fn an_ordinary_revert_is_settled(history: [Revision], revert: Int, version: Int) {
+pub proof fn an_ordinary_revert_is_untangled(history: [Revision], revert: Int, version: Int) {
   require restores(history, revert, version), version + 1 < revert
   require every at in version + 1..revert { not is_change_by(history, history[revert].editor, at) }
 
-  claim is_settled(history, revert)
+  claim is_untangled(history, revert)
 
   no_changes_leave_no_trail(history, history[revert].editor, version, revert - 1)
 }

@@ -6,7 +6,7 @@ import ./history { Revision }
 import ./lineage {
   Node, builds_on, find_restored, is_built_on, is_tree_of, restores, same_text, tree_of,
 }
-import ./tangles { find_settled, is_tangled }
+import ./tangles { find_untangled, is_tangled }
 
 // A revision's text stays on the page while later ones build on it. The first that doesn't removes
 // it.
@@ -51,41 +51,42 @@ fn find_removers(history: [Revision], tree: [Node]) -> List<Size?> {
 
   var removers = List<Size?>.filled(history.size, none)
 
-  // Each of these builds on the ones before it, so those that a revert removes are at the end.
-  var standing = List<Size>()
+  // The revisions whose texts are still on the page. Each builds on the ones before it, so those
+  // that a revert removes are at the end.
+  var on_page = List<Size>()
   for at in 0..history.size {
-    invariant removers.size == history.size and is_stack_of_standing(standing, removers, at)
+    invariant removers.size == history.size and is_stack_on_page(on_page, removers, at)
     invariant every version in 0..history.size {
       is_remover_so_far(history, removers[version], version, at)
     }
 
-    while standing.last() is some(last) and not is_built_on(history, tree, at, last) {
+    while on_page.last() is some(last) and not is_built_on(history, tree, at, last) {
       invariant every version in 0..history.size {
         is_remover_so_far(history, removers[version], version, at)
           or (removers[version] == some(at) and removes(history, at, version))
       }
 
       removers[last] = at
-      _ = standing.pop()
+      _ = on_page.pop()
     }
 
-    prove every version in standing { builds_on(history, at, version) } by {
-      lineage.building_on_is_transitive(history, at, standing[standing.size - 1], version)
+    prove every version in on_page { builds_on(history, at, version) } by {
+      lineage.building_on_is_transitive(history, at, on_page[on_page.size - 1], version)
     }
 
-    standing.push(at)
+    on_page.push(at)
   }
 
   removers
 }
 
-spec fn is_stack_of_standing(standing: [Size], removers: [Size?], end: Int) -> Bool {
+spec fn is_stack_on_page(on_page: [Size], removers: [Size?], end: Int) -> Bool {
   end <= removers.size
-    and (every i in 0..standing.size {
-      every j in 0..i { standing[j] < standing[i] }
+    and (every i in 0..on_page.size {
+      every j in 0..i { on_page[j] < on_page[i] }
     })
-    and (every target in standing { target < end and removers[target] is none })
-    and (every target in 0..end { removers[target] is not none or standing.has(target) })
+    and (every target in on_page { target < end and removers[target] is none })
+    and (every target in 0..end { removers[target] is not none or on_page.has(target) })
 }
 
 spec fn is_remover_so_far(history: [Revision], remover: Size?, version: Int, end: Int) -> Bool {
@@ -111,7 +112,7 @@ pub fn find_undoers(history: [Revision]) -> List<Size?> {
   restored = find_restored(history)
   tree = tree_of(history, restored)
   removers = find_removers(history, tree)
-  settled = find_settled(history, restored)
+  untangled = find_untangled(history, restored)
 
   // An edit that added something is undone when that's wiped out.
   var undoers = List<Size?>.filled(history.size, none)
@@ -126,7 +127,7 @@ pub fn find_undoers(history: [Revision]) -> List<Size?> {
 
     revert = removers[target] else continue
     if not is_built_on(history, tree, target - 1, target)
-        and may_undo(history, settled, revert, target) {
+        and may_undo(history, untangled, revert, target) {
       undoers[target] = revert
     }
   }
@@ -141,7 +142,7 @@ pub fn find_undoers(history: [Revision]) -> List<Size?> {
     target = removers[version] else continue
     if target < revert
         and not is_built_on(history, tree, revert - 1, revert)
-        and may_undo(history, settled, revert, target) {
+        and may_undo(history, untangled, revert, target) {
       undoers[target] = min(undoers[target] else revert, revert)
     }
   }
@@ -149,8 +150,8 @@ pub fn find_undoers(history: [Revision]) -> List<Size?> {
   undoers
 }
 
-fn may_undo(history: [Revision], settled: [Bool], revert: Size, target: Size) -> Bool {
-  settled[revert] or history[revert].editor == history[target].editor
+fn may_undo(history: [Revision], untangled: [Bool], revert: Size, target: Size) -> Bool {
+  untangled[revert] or history[revert].editor == history[target].editor
 }
 
 // `undoer` is the first revert to reverse `target`, leaving out texts put back from `end` on.

@@ -35,7 +35,7 @@ proof fn a_repeated_addition_is_no_tangle(history: [Revision], revert: Int, remo
     editor = history[revert].editor
     match range_list(0, revert).find_where(at => at > removal and history[at].editor == editor) {
       some(own) => tangles.undoing_the_last_edit_crosses(history, own + own % 2)
-      none => tangles.an_ordinary_revert_is_settled(history, revert, removal - 1)
+      none => tangles.an_ordinary_revert_is_untangled(history, revert, removal - 1)
     }
   }
 }

@@ -9,20 +9,20 @@ import server/config
 import server/http
 import server/members
 import server/saved_state
-import ./accounts
-import ./feed
-import ./moderation
-import ./privacy  // so that a release proves it
-import ./queue
-import ./rankings
+import ./privacy   // so that a release proves it
 import ./renaming  // so that a release proves it
-import ./rulings
+import ./routes/accounts
+import ./routes/evidence
+import ./routes/feed
+import ./routes/queue
+import ./routes/rankings
+import ./routes/rulings
 import ./state { database }
 
 fn add_routes(edit router: http.Router<Text>) {
   accounts.add_routes(edit router)
+  evidence.add_routes(edit router)
   feed.add_routes(edit router)
-  moderation.add_routes(edit router)
   queue.add_routes(edit router)
   rankings.add_routes(edit router)
   rulings.add_routes(edit router)

@@ -3,7 +3,7 @@
 import ./disputes { Summary }
 import ./paging { Place }
 import ./queries { Limit }
-import ./rankings { rankings_reply }
+import ./routes/rankings { rankings_reply }
 import ./state { State }
 
 // Two stores with the same summaries give the same reply, with its order and its `next`, whatever

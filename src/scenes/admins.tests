@@ -2,8 +2,8 @@
 import json
 import random
 import server/scenarios { TestClient, anonymous, start }
-import ../accounts
 import ../main { restart_with_admin, start_with_earlier_account, with_server }
+import ../routes/accounts
 import ./steps {
   Role, add_history, log_in, new_moderator, role_of, send_password, sign_up, war_of, warn_both,
 }

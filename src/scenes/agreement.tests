@@ -6,8 +6,8 @@ import ../evidence { DisputeReport, RevisionReport }
 import ../history { Revision }
 import ../main { with_server }
 import ../model
-import ../queue { QueuedPage }
-import ../rankings { RankedPage }
+import ../routes/queue { QueuedPage }
+import ../routes/rankings { RankedPage }
 import ../samples { random_decision, random_history }
 import ../verdicts { Decision, Standing }
 import ./steps { is_refused_as, is_ruling, log_in, new_moderator, post_history, read_pages, rule }

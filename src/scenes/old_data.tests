@@ -4,7 +4,7 @@
 import json
 import server/scenarios { anonymous, power_loss, start }
 import ../main { with_server }
-import ../rankings { RankedPage, Rankings }
+import ../routes/rankings { RankedPage, Rankings }
 import ./steps {
   add_history, fights, log_in, new_moderator, queued, read_pages, rule, short_war, sign_up,
 }

@@ -1,7 +1,7 @@
 // Which pages the rankings and an editor's list have, and in what order.
 import server/scenarios
 import ../main { with_server }
-import ../rankings { RankedPage }
+import ../routes/rankings { RankedPage }
 import ./steps {
   add_history, add_nine_pages, log_in, long_war, new_moderator, post, queued, read_pages, short_war,
   sign_up,

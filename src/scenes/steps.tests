@@ -2,8 +2,8 @@
 import json { Json }
 import server/scenarios { Reply, TestClient, anonymous, as_user }
 import ../main { feed_token, password_of }
-import ../queue { QueuedPage }
-import ../rankings { RankedPage }
+import ../routes/queue { QueuedPage }
+import ../routes/rankings { RankedPage }
 import ../samples { history_of }
 
 pub fn the_feed() -> TestClient {

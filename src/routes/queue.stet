@@ -2,9 +2,9 @@
 import json { Json }
 import server/http { Later, Request, Staff }
 import server/verbs { Verbs }
-import ./paging { Place, Portion }
-import ./queries { Limit }
-import ./state { State, database }
+import ../paging { Place, Portion }
+import ../queries { Limit }
+import ../state { State, database }
 
 pub fn add_routes(edit router: http.Router<Text>) { router.read("GET /queue", list_queue) }
 

@@ -8,7 +8,7 @@ import server/http { Anyone, NoLimit, Request, Response, SignedIn, Staff }
 import server/members
 import server/rules
 import server/verbs { Verbs }
-import ./state { database }
+import ../state { database }
 
 // Each role may do all that the ones before it may.
 const reader_role = 0

@@ -5,8 +5,8 @@ import server/auth
 import server/config
 import server/http { Request, Response, SignedIn }
 import server/verbs { Verbs }
-import ./history { Alias, Fingerprint, Revision, Sequence, Title }
-import ./state { Refusal, database }
+import ../history { Alias, Fingerprint, Revision, Sequence, Title }
+import ../state { Refusal, database }
 
 // A feed's token works on these routes alone, and nothing else works on them. They get more CPU
 // time than usual, since scoring one of the longest pages takes most of the default.

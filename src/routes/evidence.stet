@@ -1,12 +1,13 @@
-// What only moderators see: who is on each side of a dispute, and the revisions that show it.
+// The routes by which moderators see who is on each side of a dispute, and the revisions that show
+// it.
 import error
 import json { Json }
 import server/http { Later, Request, Response, Staff }
 import server/verbs { Verbs }
-import ./evidence { DisputeReport, RevisionReport, describes_revision }
-import ./history { NumberedHistory, Sequence, Title }
-import ./queries { Limit }
-import ./state { database }
+import ../evidence { DisputeReport, RevisionReport, describes_revision }
+import ../history { NumberedHistory, Sequence, Title }
+import ../queries { Limit }
+import ../state { database }
 
 pub fn add_routes(edit router: http.Router<Text>) {
   router.with(queries.long_read, group => {

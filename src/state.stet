@@ -1,5 +1,11 @@
 // The stored data, and the rules that every change to it follows.
-part pages, scores, sides, lists, ruling_log, delivery, proofs/state
+part state/revisions
+part state/scores
+part state/sides
+part state/lists
+part state/rulings
+part state/delivery
+part proofs/state
 
 import system
 import server/http { Staff }

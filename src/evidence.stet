@@ -3,8 +3,9 @@ import json { Json }
 import ./disputes { Side, are_in_dispute, find_disputes, is_conflict, lists_its_reverts, summarize }
 import ./history { NumberedHistory }
 import ./lineage { find_restored, lists_restored, restores, same_text }
+import ./rulings { Decision }
+import ./standings { find_standings, stands_so, total_open }
 import ./undoing { find_undoers, undoes }
-import ./verdicts { Decision, find_standings, stands_so, total_open }
 
 // `undid` has just the opponent's edits, though the revert may have undone other people's too.
 pub data RevertReport is Json { sequence: Int, restored: Int, undid: List<Int> }

@@ -1,7 +1,8 @@
 // A slow, plain account of the rules, written from their wording. It shares no code with the
 // service.
 import ./history { Revision }
-import ./verdicts { Decision, Standing, Verdict }
+import ./rulings { Decision, Verdict }
+import ./standings { Standing }
 
 // Returns the changes that are in each revision's text, each named by the text that it first made.
 fn contents(history: [Revision]) -> List<Set<Text>> {

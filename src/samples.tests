@@ -1,7 +1,7 @@
 // Histories and rulings for the tests.
 import random
 import ./history { Revision }
-import ./verdicts { Decision, Pair }
+import ./rulings { Decision, Pair }
 
 // Reads a history such as "ann:a bo:b ann:a", in which each word is an editor and a fingerprint.
 pub fn history_of(words: Str) -> List<Revision> {

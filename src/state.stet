@@ -18,7 +18,8 @@ import ./disputes {
 }
 import ./history { NumberedHistory, Revision, Sequence, Title }
 import ./paging { Place }
-import ./verdicts { Decision, Ruling, find_standings, total_open }
+import ./rulings { Decision, Ruling }
+import ./standings { find_standings, total_open }
 
 pub type State {
   // The keys keep each page's revisions in sequence, whatever order they arrived in.

@@ -5,8 +5,8 @@ import server/http { Later, Request, Response, Staff }
 import server/verbs { Verbs }
 import ../history { Alias, Sequence, Title }
 import ../queries { Limit }
+import ../rulings { Decision, Note, Pair, Ruling }
 import ../state { RulingRefusal, database }
-import ../verdicts { Decision, Note, Pair, Ruling }
 
 // A ruling scores its page, so it gets as much CPU time as the feed's posts do.
 pub fn add_routes(edit router: http.Router<Text>) {

@@ -8,8 +8,9 @@ import ../main { with_server }
 import ../model
 import ../routes/queue { QueuedPage }
 import ../routes/rankings { RankedPage }
+import ../rulings { Decision }
 import ../samples { random_decision, random_history }
-import ../verdicts { Decision, Standing }
+import ../standings { Standing }
 import ./steps { is_refused_as, is_ruling, log_in, new_moderator, post_history, read_pages, rule }
 
 fn read_revisions(moderator: TestClient, page: Str, limit: Int) -> List<RevisionReport> {

@@ -98,7 +98,7 @@ fn State.fresh_open_rounds(self, page: Str, disputes: [Dispute]) -> OpenRounds? 
 
   decisions = @decisions(page)
   if decisions.is_empty() {
-    proof verdicts.all_rounds_start_open(disputes, @stored_sequences(page), decisions)
+    proof standings.all_rounds_start_open(disputes, @stored_sequences(page), decisions)
 
     // This saves a second walk of the revisions.
     return OpenRounds.of(disputes.sum(dispute => dispute.rounds()))

@@ -1,6 +1,8 @@
 import random
 import ./disputes { find_disputes }
+import ./history { Sequence }
 import ./model
+import ./rulings { Pair }
 import ./samples { history_of, random_decision, random_history }
 
 fn on_pair(verdict: Verdict) -> Decision {

@@ -1,5 +1,5 @@
 // Terms for the proof that one pass from the latest ruling back finds those in force.
-part of verdicts
+part of standings
 
 // `ruling` is the decision with this number, or none if that's 0.
 spec fn is_numbered(ruling: InForce?, decisions: [Decision], number: Int) -> Bool {

@@ -1,4 +1,5 @@
 // The stored data, and the rules that every change to it follows.
+part state/numbered_rows
 part state/revisions
 part state/rulings
 part state/scores
@@ -6,7 +7,6 @@ part state/sides
 part state/corrections
 part state/lists
 part state/delivery
-part proofs/state
 
 import system
 import server/http { Staff }

@@ -100,43 +100,19 @@ pub fn State.record(edit self, page: Title, posted: [(Sequence, Revision)]) -> S
   added
 }
 
-// A text or a number in a claim may be too large for a key.
 pub spec fn State.revision(self, page: Str, sequence: Int) -> Revision? {
-  if page.size <= Size.max_items() and Int.min_value() <= sequence <= Int.max_value() {
-    @revisions.row((page, sequence))
-  } else {
-    none
-  }
+  row_at(@revisions, page, sequence)
 }
 
-// `sequences` has the number of each of the page's revisions, from the lowest up, and no others.
-pub spec fn State.lists_sequences(self, page: Str, sequences: [Int]) -> Bool {
-  (every i in 0..sequences.size {
-    every j in 0..i { sequences[j] < sequences[i] }
-  })
-    and (every sequence in sequences { @revision(page, sequence) is not none })
-    and every sequence: Int { @revision(page, sequence) is none or sequences.has(sequence) }
-}
-
-// And `revisions` has the page's revision for each of those numbers.
-pub spec fn State.lists_history(self, page: Str, sequences: [Int], revisions: [Revision]) -> Bool {
-  @lists_sequences(page, sequences)
-    and revisions.size == sequences.size
-    and every at in 0..sequences.size { @revision(page, sequences[at]) == some(revisions[at]) }
-}
-
-pub spec fn State.stored_sequences(self, page: Str) -> [Int] {
-  opaque
-
-  claim @lists_sequences(page, result)
-
-  @revisions.entries().filter(((key, _)) => key.0 == page).map(((key, _)) => key.1)
-}
+pub spec fn State.stored_sequences(self, page: Str) -> [Int] { stored_numbers(@revisions, page) }
 
 pub spec fn State.stored_history(self, page: Str) -> [Revision] {
   opaque
 
-  claim @lists_history(page, @stored_sequences(page), result)
+  claim result.size == @stored_sequences(page).size
+  claim every at, sequence in @stored_sequences(page) {
+    @revision(page, sequence) == some(result[at])
+  }
 
   @revisions.entries().filter(((key, _)) => key.0 == page).map(((_, revision)) => revision)
 }
@@ -146,12 +122,12 @@ fn State.sequences(self, page: Str) -> List<Int> {
 
   var sequences = List<Int>()
   for row in @revisions.all().under(page) {
-    invariant @has_walked(page, sequences, _rest.rows_left())
+    invariant has_walked(@revisions, page, sequences, _rest.rows_left())
 
     sequences.push(row.key().1)
   }
 
-  proof only_one_list_of_sequences(self, page, sequences)
+  proof only_one_list_of_numbers(@revisions, page, sequences)
   sequences
 }
 
@@ -161,7 +137,7 @@ fn State.history(self, page: Str) -> List<Revision> {
   var history = List<Revision>()
   spec var sequences = List<Int>()
   for row in @revisions.all().under(page) {
-    invariant @has_walked(page, sequences, _rest.rows_left())
+    invariant has_walked(@revisions, page, sequences, _rest.rows_left())
     invariant history.size == sequences.size
     invariant history.size + _rest.rows_left().size() == @revisions.count_in(:under(page))
     invariant every at in 0..history.size { @revision(page, sequences[at]) == some(history[at]) }
@@ -170,7 +146,7 @@ fn State.history(self, page: Str) -> List<Revision> {
     spec sequences = sequences + [row.key().1]
   }
 
-  proof only_one_list_of_sequences(self, page, sequences)
+  proof only_one_list_of_numbers(@revisions, page, sequences)
   history
 }
 
@@ -197,4 +173,6 @@ pub proof fn same_revisions_give_the_same_history(one: State, other: State, page
 
   claim one.stored_sequences(page) == other.stored_sequences(page)
   claim one.stored_history(page) == other.stored_history(page)
+
+  only_one_list_of_numbers(other.revisions, page, one.stored_sequences(page))
 }

@@ -84,37 +84,17 @@ pub fn State.add_ruling(edit self, page: Title, ruling: Ruling) -> Filed {
   :added(latest + 1)
 }
 
-// A text or a number in a claim may be too large for a key.
 pub spec fn State.decision(self, page: Str, number: Int) -> Decision? {
-  if page.size <= Size.max_items() and Int.min_value() <= number <= Int.max_value() {
-    @rulings.row((page, number))?.decision
-  } else {
-    none
-  }
-}
-
-// `numbers` has the number of each of the page's rulings, from the lowest up, and no others.
-pub spec fn State.lists_numbers(self, page: Str, numbers: [Int]) -> Bool {
-  (every i in 0..numbers.size {
-    every j in 0..i { numbers[j] < numbers[i] }
-  })
-    and (every number in numbers { @decision(page, number) is not none })
-    and every number: Int { @decision(page, number) is none or numbers.has(number) }
-}
-
-pub spec fn State.stored_numbers(self, page: Str) -> [Int] {
-  opaque
-
-  claim @lists_numbers(page, result)
-
-  @rulings.entries().filter(((key, _)) => key.0 == page).map(((key, _)) => key.1)
+  row_at(@rulings, page, number)?.decision
 }
 
 pub spec fn State.stored_decisions(self, page: Str) -> [Decision] {
   opaque
 
-  claim result.size == @stored_numbers(page).size
-  claim every at, number in @stored_numbers(page) { @decision(page, number) == some(result[at]) }
+  claim result.size == stored_numbers(@rulings, page).size
+  claim every at, number in stored_numbers(@rulings, page) {
+    @decision(page, number) == some(result[at])
+  }
 
   @rulings.entries().filter(((key, _)) => key.0 == page).map(((_, ruling)) => ruling.decision)
 }
@@ -125,7 +105,7 @@ fn State.decisions(self, page: Str) -> List<Decision> {
   var decisions = List<Decision>()
   spec var numbers = List<Int>()
   for row in @rulings.all().under(page) {
-    invariant @has_walked_rulings(page, numbers, _rest.rows_left())
+    invariant has_walked(@rulings, page, numbers, _rest.rows_left())
     invariant decisions.size == numbers.size
     invariant every at in 0..decisions.size { @decision(page, numbers[at]) == some(decisions[at]) }
 
@@ -133,7 +113,7 @@ fn State.decisions(self, page: Str) -> List<Decision> {
     spec numbers = numbers + [row.key().1]
   }
 
-  proof only_one_list_of_numbers(self, page, numbers)
+  proof only_one_list_of_numbers(@rulings, page, numbers)
   decisions
 }
 
@@ -153,7 +133,7 @@ pub proof fn same_rulings_give_the_same_decisions(one: State, other: State, page
 
   claim one.stored_decisions(page) == other.stored_decisions(page)
 
-  only_one_list_of_numbers(other, page, one.stored_numbers(page))
+  only_one_list_of_numbers(other.rulings, page, stored_numbers(one.rulings, page))
 }
 
 // Returns up to `limit` of the page's rulings with their numbers, starting at `from`, or none if

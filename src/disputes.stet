@@ -1,8 +1,6 @@
 // Finds the editors who keep undoing each other on a page, and scores the page by that.
 import server/store
 import ./history { Revision }
-import ./lineage { restores }
-import ./tangles { is_change_by, keeps_to_own_part }
 import ./undoing { find_undoers, undoes }
 
 // Each side of a dispute has made at least this many reverts of the other.
@@ -232,123 +230,4 @@ pub fn summarize(history: [Revision]) -> Summary {
 
 pub fn tally(disputes: [Dispute], revisions: Size) -> Summary {
   Summary { score: disputes.sum(dispute => dispute.rounds()), disputes: disputes.size, revisions }
-}
-
-// This goes by the program's own reading of who undid whom, which can be wrong about an editor
-// who has just crossed someone's work. See "Tangled histories" in README.md.
-pub proof fn undoing_only_your_own_edits_is_no_dispute(
-  history: [Revision],
-  editor: Str,
-  other: Str,
-) {
-  require every revert in 0..history.size {
-    every target in 0..revert {
-      if history[revert].editor == editor and undoes(history, revert, target) {
-        history[target].editor == editor
-      }
-    }
-  }
-
-  claim not are_in_dispute(history, editor, other) and not are_in_dispute(history, other, editor)
-}
-
-// This goes by the same reading.
-pub proof fn one_way_cleanup_is_no_dispute(history: [Revision], cleaner: Str, other: Str) {
-  require every revert in 0..history.size {
-    every target in 0..revert {
-      if history[revert].editor == other and undoes(history, revert, target) {
-        history[target].editor != cleaner
-      }
-    }
-  }
-
-  claim not are_in_dispute(history, cleaner, other) and not are_in_dispute(history, other, cleaner)
-}
-
-// `editor` has brought back a text that was last on the page before some change by `other`.
-pub spec fn goes_back_past(history: [Revision], editor: Str, other: Str) -> Bool {
-  any revert in 0..history.size {
-    history[revert].editor == editor and any version in 0..revert {
-      restores(history, revert, version)
-        and any at in version + 1..revert { is_change_by(history, other, at) }
-    }
-  }
-}
-
-// This is put in terms of fingerprints, so it doesn't rest on what "undoes" means. It covers an
-// editor who only goes back past their own changes, and one whom `other` only cleans up after.
-pub proof fn a_dispute_takes_going_back_both_ways(history: [Revision], editor: Str, other: Str) {
-  require not goes_back_past(history, editor, other)
-
-  claim every revert in 0..history.size { not is_conflict(history, revert, editor, other) }
-  claim not are_in_dispute(history, editor, other) and not are_in_dispute(history, other, editor)
-
-  prove every revert in 0..history.size {
-    every target in 0..revert {
-      if undoes(history, revert, target) {
-        history[revert].editor != editor or history[target].editor != other
-      }
-    }
-  } by {
-    undoing.an_undoer_goes_back_past_the_edit(history, revert, target)
-  }
-}
-
-// Nor does this. However often a vandal is cleaned up after, nobody is
-// in dispute with them as long as each of their texts is new.
-pub proof fn cleaning_up_new_text_is_no_dispute(history: [Revision], vandal: Str, cleaner: Str) {
-  require every at in 0..history.size {
-    every earlier in 0..at {
-      if history[at].editor == vandal { history[at].fingerprint != history[earlier].fingerprint }
-    }
-  }
-
-  claim not are_in_dispute(history, vandal, cleaner)
-    and not are_in_dispute(history, cleaner, vandal)
-}
-
-// Nor does this. Since the version that `revert` restores, its editor has kept to their own part of
-// the page. It holds whatever they did before that, and whatever others do to the rest of the page.
-pub proof fn withdrawing_your_own_change_is_no_conflict(
-  history: [Revision],
-  revert: Int,
-  version: Int,
-  editor: Str,
-  other: Str,
-  texts: [tangles.SplitText],
-) {
-  require restores(history, revert, version)
-  require keeps_to_own_part(history, editor, texts, version, revert)
-
-  claim not is_conflict(history, revert, editor, other)
-
-  tangles.separate_work_never_crosses(history, editor, texts, version, revert)
-}
-
-// So an editor who always keeps to their own part is in no dispute, whatever `other` does.
-pub proof fn separate_changes_are_no_dispute(
-  history: [Revision],
-  editor: Str,
-  other: Str,
-  texts: [tangles.SplitText],
-) {
-  require keeps_to_own_part(history, editor, texts, 0, history.size - 1)
-
-  claim every revert in 0..history.size { not is_conflict(history, revert, editor, other) }
-  claim not are_in_dispute(history, editor, other)
-
-  tangles.separate_work_never_crosses(history, editor, texts, 0, history.size - 1)
-}
-
-// Each of this editor's edits leaves a text that the page already built on, so it adds nothing.
-pub spec fn only_takes_changes_off(history: [Revision], editor: Str) -> Bool {
-  every at in 1..history.size {
-    if history[at].editor == editor { lineage.builds_on(history, at - 1, at) }
-  }
-}
-
-pub proof fn cleaners_never_undo_each_other(history: [Revision], one: Str, other: Str) {
-  require only_takes_changes_off(history, one), only_takes_changes_off(history, other)
-
-  claim every revert in 0..history.size { not is_conflict(history, revert, one, other) }
 }

@@ -9,6 +9,7 @@ import server/config
 import server/http
 import server/members
 import server/saved_state
+import ./fairness  // so that a release proves it
 import ./privacy   // so that a release proves it
 import ./renaming  // so that a release proves it
 import ./routes/accounts

@@ -1,5 +1,4 @@
-// Finds the editors who keep undoing each other on a page, and scores the page by that.
-import server/store
+// Finds the editors who keep undoing each other on a page.
 import ./history { Revision }
 import ./undoing { find_undoers, undoes }
 
@@ -208,26 +207,4 @@ pub fn find_sides(disputes: [Dispute]) -> Set<Str> {
   }
 
   editors
-}
-
-// All that the rankings say about a page. It names nobody, and rulings have no bearing on it.
-pub data Summary { score: Int, disputes: Size, revisions: Size }
-pub Summary is store.Row { removed = ["closed"] }
-
-pub fn summarize(history: [Revision]) -> Summary {
-  claim result.score == find_disputes(history)
-    .sum(dispute => min(dispute.first.reverts.size, dispute.second.reverts.size))
-  claim result.score >= 0
-  claim (result.score > 0) == any one: Text {
-    any other: Text { are_in_dispute(history, one, other) }
-  }
-
-  claim result.disputes == find_disputes(history).size and result.revisions == history.size
-  claim result.score >= 2 * result.disputes and (result.disputes > 0) == (result.score > 0)
-
-  tally(find_disputes(history), history.size)
-}
-
-pub fn tally(disputes: [Dispute], revisions: Size) -> Summary {
-  Summary { score: disputes.sum(dispute => dispute.rounds()), disputes: disputes.size, revisions }
 }

@@ -1,5 +1,6 @@
 import random
 import ./samples { history_of, random_history }
+import ./summaries { Summary, summarize }
 
 fn score(words: Str) -> Int { summarize(history_of(words)).score }
 

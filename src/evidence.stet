@@ -1,10 +1,11 @@
 // Puts the findings about a page as a moderator reads them, with sequence numbers for positions.
 import json { Json }
-import ./disputes { Side, are_in_dispute, find_disputes, is_conflict, lists_its_reverts, summarize }
+import ./disputes { Side, are_in_dispute, find_disputes, is_conflict, lists_its_reverts }
 import ./history { NumberedHistory }
 import ./lineage { find_restored, lists_restored, restores, same_text }
 import ./rulings { Decision }
 import ./standings { find_standings, stands_so, total_open }
+import ./summaries { summarize }
 import ./undoing { find_undoers, undoes }
 
 // `undid` has just the opponent's edits, though the revert may have undone other people's too.

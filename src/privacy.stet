@@ -1,10 +1,10 @@
 // Proves that the rankings give away no alias and no ruling. They're all that a member who isn't a
 // moderator can read. Nothing calls this code.
-import ./disputes { Summary }
 import ./paging { Place }
 import ./queries { Limit }
 import ./routes/rankings { rankings_reply }
 import ./state { State }
+import ./summaries { Summary }
 
 // Two stores with the same summaries give the same reply, with its order and its `next`, whatever
 // else they hold. `fails nothing` rules out a refusal that depends on the rest. The summaries are

@@ -2,11 +2,10 @@
 // in may see a summary, so it mustn't hint at an alias, even by its length or where it sorts.
 part proofs/renaming
 
-import ./disputes {
-  Dispute, Side, are_in_dispute, find_disputes, is_conflict, lists_its_reverts, summarize,
-}
+import ./disputes { Dispute, Side, are_in_dispute, find_disputes, is_conflict, lists_its_reverts }
 import ./history { Revision }
 import ./lineage { builds_on, origin }
+import ./summaries { summarize }
 import ./tangles { crosses, is_tangled, trail }
 import ./undoing { removes, reverses, undoes }
 

@@ -13,14 +13,12 @@ import server/http { Staff }
 import server/rules
 import server/saved_state { Tx }
 import server/store
-import ./disputes {
-  Dispute, Summary, are_in_dispute, find_disputes, find_sides, is_in_a_dispute, names, summarize,
-  tally,
-}
+import ./disputes { Dispute, are_in_dispute, find_disputes, find_sides, is_in_a_dispute, names }
 import ./history { NumberedHistory, Revision, Sequence, Title }
 import ./paging { Place }
 import ./rulings { Decision, Ruling }
 import ./standings { find_standings, total_open }
+import ./summaries { Summary, summarize, tally }
 
 pub type State {
   // The keys keep each page's revisions in sequence, whatever order they arrived in.

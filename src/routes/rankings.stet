@@ -4,11 +4,11 @@ import error
 import json { Json }
 import server/http { Later, MaybeStaff, Request, Staff }
 import server/verbs { Verbs }
-import ../disputes { Summary }
 import ../history { Alias }
 import ../paging { Place, Portion }
 import ../queries { Limit }
 import ../state { State, database }
+import ../summaries { Summary }
 
 // A read of an editor's list may go through all of their pages.
 pub fn add_routes(edit router: http.Router<Text>) {

@@ -1,13 +1,12 @@
 // Runs the built server with a page that has all the rulings and revisions that it can hold, and
 // with 100,000 pages. It takes a few minutes, and README.md says how to run it.
-import exec
 import json { Json }
 import settings
 import tasks
 import web
-import ../test/run {
-  Queue, QueuedPage, Rankings, log_in, max_page_revisions, max_request_revisions, post_war, settle,
-  start, the_feed, war_entry,
+import ../test/harness {
+  Queue, QueuedPage, Rankings, log_in, max_page_revisions, post_war, settle, start, stop_cleanly,
+  the_feed, war_entry,
 }
 
 const max_page_rulings = 10_000
@@ -27,10 +26,7 @@ fn check_fullest_page(feed: web.Client, admin: web.Client) {
     if settle(admin, page, editors, number % 2) != number { panic("a ruling wasn't added") }
   }
 
-  for first in 6..max_page_revisions by max_request_revisions {
-    post_war(feed, page, first, min(max_request_revisions, max_page_revisions - first))
-  }
-
+  post_war(feed, page, 6, max_page_revisions)
   if settle(admin, page, none, max_page_revisions - 1) != max_page_rulings {
     panic("the full page didn't take a ruling")
   }
@@ -85,5 +81,5 @@ fn main() {
   check_fullest_page(feed, admin)
   check_longest_queue(feed, admin)
   check_longest_list(admin)
-  if exec.stop(server, :term, 10s) is not :exited(0) { panic("the server didn't stop cleanly") }
+  stop_cleanly(server)
 }

@@ -3,18 +3,10 @@ import exec
 import settings
 import tasks
 import web
-import ./run {
-  log_in, max_page_revisions, max_request_revisions, post_war, start, the_feed, war_entry,
-}
+import ./harness { log_in, max_page_revisions, post_war, start, stop_cleanly, the_feed, war_entry }
 
 fn start_with_memory(limit: Literal) -> exec.Child {
   start([exec.EnvVar { name: "STET_MEMORY", value: "{limit}" }])
-}
-
-fn post_long_war(feed: web.Client, page: Str, revisions: Int) {
-  for first in 0..revisions by max_request_revisions {
-    post_war(feed, page, first, max_request_revisions)
-  }
 }
 
 // README.md gives 503 and 507 for short memory.
@@ -40,8 +32,8 @@ fn main() {
   url = settings.url("URL") else panic("URL isn't set")
   var server = start_with_memory("512M")
   feed = the_feed(url)
-  post_long_war(feed, "War", max_page_revisions)
-  for number in 0..5 { post_long_war(feed, "Page {number}", 25_000) }
+  post_war(feed, "War", 0, max_page_revisions)
+  for number in 0..5 { post_war(feed, "Page {number}", 0, 25_000) }
   check_lists(url, 10)
 
   // These go from too little for any read of the full page to enough for each.
@@ -52,5 +44,5 @@ fn main() {
     check_lists(url, 2)
   }
 
-  if exec.stop(server, :term, 10s) is not :exited(0) { panic("the server didn't stop cleanly") }
+  stop_cleanly(server)
 }

@@ -30,7 +30,7 @@ fn queue_reply(state: State, after: Place?, limit: Limit, moderator: Staff<Text>
   paging.portion_of(
     :queue,
     limit,
-    count => state.queue(after, count, moderator)
+    at_most => state.queue(after, at_most, moderator)
       .map(((page, open)) => QueuedPage { page, open, score: state.summary_of(page).score }),
     QueuedPage.place,
   )

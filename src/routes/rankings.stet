@@ -51,7 +51,7 @@ pub fn rankings_reply(state: State, after: Place?, limit: Limit) -> Rankings {
   paging.portion_of(
     :rankings,
     limit,
-    count => state.rankings(after, count).map(((page, summary)) => ranked_page(page, summary)),
+    at_most => state.rankings(after, at_most).map(((page, summary)) => ranked_page(page, summary)),
     RankedPage.place,
   )
 }
@@ -95,7 +95,7 @@ fn fights_reply(
   paging.portion_of(
     :fights(editor),
     limit,
-    count => state.fought_pages(editor, after, count, moderator)
+    at_most => state.fought_pages(editor, after, at_most, moderator)
       .map(page => ranked_page(page, state.summary_of(page))),
     RankedPage.place,
   )

@@ -1,17 +1,22 @@
 // Finds the pages in the rankings, the queue and an editor's list. Each lookup returns up to
-// `count` pages that come after the place `after`, in order.
+// `at_most` pages that come after the place `after`, in order.
 part of state
 
 // An index goes from its lowest key up, so its keys have the count negated.
 fn index_key(place: Place) -> (Int, Str) { (-place.count, place.page) }
 
-pub fn State.rankings(self, after: Place?, count: Size) -> List<(Text, Summary)> {
-  @summaries.all_by(it => it.rank).after(after.map(index_key)).limit(count).to_list()
+pub fn State.rankings(self, after: Place?, at_most: Size) -> List<(Text, Summary)> {
+  @summaries.all_by(it => it.rank).after(after.map(index_key)).limit(at_most).to_list()
 }
 
 // Each page comes with its open rounds.
-pub fn State.queue(self, after: Place?, count: Size, _moderator: Staff<Text>) -> List<(Text, Int)> {
-  rows = @open_rounds.all_by(it => it.queue).after(after.map(index_key)).limit(count).to_list()
+pub fn State.queue(
+  self,
+  after: Place?,
+  at_most: Size,
+  _moderator: Staff<Text>,
+) -> List<(Text, Int)> {
+  rows = @open_rounds.all_by(it => it.queue).after(after.map(index_key)).limit(at_most).to_list()
   rows.map(((page, open)) => (page, Int(open)))
 }
 
@@ -26,13 +31,13 @@ pub fn State.fought_pages(
   self,
   editor: Str,
   after: Place?,
-  count: Size,
+  at_most: Size,
   _moderator: Staff<Text>,
 ) -> List<Text> {
   claim every page in result { @is_side(page, editor) }
 
   // A list that isn't full has missed nothing.
-  claim result.size == count or every page: Text {
+  claim result.size == at_most or every page: Text {
     if @is_side(page, editor) and @comes_after(page, after) { result.has(page) }
   }
 
@@ -42,10 +47,10 @@ pub fn State.fought_pages(
   var nearby = List<Text>()
   for row in @summaries.all_by(it => it.rank).after(after.map(index_key)).limit(total) {
     if @sides.has((row.key(), editor)) { nearby.push(row.key()) }
-    if nearby.size == count { return nearby }
+    if nearby.size == at_most { return nearby }
   }
 
-  @sorted_places(editor, after).first_items(count).map(place => place.page)
+  @sorted_places(editor, after).first_items(at_most).map(place => place.page)
 }
 
 pub spec fn State.comes_after(self, page: Str, after: Place?) -> Bool {
